@@ -1,0 +1,32 @@
+// Logger names, and the tree that they form. `shop.db` is the parent of `shop.db.pool`, and the
+// root, which is written `*`, is the parent of `shop`. Inside the hub, the root is the empty name.
+must only panic explicitly
+
+pub const max_size = 200
+pub const max_depth = 16
+
+const part_bytes = ascii_set_where(c => c is 'a'..='z' | 'A'..='Z' | '0'..='9' | '_' | '-' | '$')
+
+pub fn parse(word: Str) -> Str? {
+  if word == "*" { return "" }
+  if word.size > max_size or word.split('.').count() > max_depth { return none }
+  for part in word.split('.') {
+    if part.is_empty() or not part.bytes.all(byte => part_bytes.has(byte)) { return none }
+  }
+
+  word
+}
+
+pub fn show(name: Str) -> Str {
+  if name.is_empty() { "*" } else { name }
+}
+
+// The root is its own parent.
+pub fn parent(name: Str) -> Str { name[..name.find_last('.') else 0] }
+
+// Whether `name` is `top` or one of its descendants.
+pub fn is_within(name: Str, top: Str) -> Bool {
+  var ancestor = name
+  while ancestor.size > top.size { ancestor = parent(ancestor) }
+  ancestor == top
+}

@@ -1,0 +1,70 @@
+// The start and the end of a connection. Its first line says whether it's a service or a watcher.
+import net
+import tasks
+import server/auth_throttle
+import server/config
+import server/listener
+import ./name as names
+
+const max_greeting_size = 1024
+
+pub const options: listener.Options = listener.Options {
+  shutdown_timeout: 4s,
+  files_per_connection: 0,
+  limits: tasks.Limits { cpu: :per_slice(10s), memory: 1 << 20 },
+}
+
+// A service's token belongs to a logger name, and lets it sign in at or below that name.
+pub data Access { services: config.Tokens, watchers: config.Tokens }
+
+type Client = service(name: Text) | watcher(owner: Text)
+
+table Refusal   | message: Str {
+  bad_greeting  | "begin with: service NAME TOKEN, or: watcher TOKEN"
+  bad_name      | "bad logger name"
+  bad_token     | "bad token"
+  not_your_name | "that token isn't for that name"
+  try_later     | "try later"
+}
+
+pub fn handle_connection(edit connection: listener.Connection, access: Access) {
+  connection.mark_idle()
+  greeting = connection.read_line(max_greeting_size).utf8_lossy()
+  _ = sign_in(connection.socket, greeting, access) catch refusal {
+    return connection.send("error {refusal.message}\n")
+  }
+
+  connection.send("ok\n")
+}
+
+fn sign_in(socket: net.Conn, greeting: Str, access: Access) -> Client {
+  match greeting.words().list() {
+    ["watcher", token] => :watcher(token_owner(socket, token, access.watchers))
+    ["service", word, token] => {
+      name = names.parse(word) else fail Refusal.bad_name
+      owner = token_owner(socket, token, access.services)
+      top = names.parse(owner) else fail Refusal.not_your_name
+      if not names.is_within(name, top) { fail Refusal.not_your_name }
+      :service(name)
+    }
+    else => fail Refusal.bad_greeting
+  }
+}
+
+fn token_owner(socket: net.Conn, token: Str, tokens: config.Tokens) -> Text {
+  match auth_throttle.verify_token_text(socket, token, tokens) {
+    :valid(owner) => owner
+    :invalid => fail Refusal.bad_token
+    :try_later => fail Refusal.try_later
+  }
+}
+
+// The listener calls this whenever a connection ends, unless handle_connection returned normally.
+pub fn send_goodbye(socket: net.Conn, reason: listener.EndReason) {
+  match reason {
+    :full => _ = Net.write(socket, "error the hub is full\n")
+    :too_long => _ = Net.write(socket, "error line too long\n")
+    :draining => _ = Net.write(socket, "bye\n")
+    :idle | :stopped(_) | :closed | :aborted => {}
+  }
+}
