@@ -22,11 +22,36 @@ pub fn show(name: Str) -> Str {
 }
 
 // The root is its own parent.
-pub fn parent(name: Str) -> Str { name[..name.find_last('.') else 0] }
+pub fn parent(name: Str) -> Str {
+  // It's the name without its last part.
+  claim name.starts_with(result)
+  claim if name.has('.') {
+    result.size < name.size
+      and name[result.size] == '.'
+      and not name.bytes[result.size + 1..].has('.')
+  } else {
+    result.is_empty()
+  }
+
+  name[..name.find_last('.') else 0]
+}
+
+pub spec fn descends_from(name: Str, top: Str) -> Bool {
+  decreases name.size
+
+  name == top or (name.size > top.size and descends_from(parent(name), top))
+}
 
 // Whether `name` is `top` or one of its descendants.
 pub fn is_within(name: Str, top: Str) -> Bool {
+  claim result == descends_from(name, top)
+
   var ancestor = name
-  while ancestor.size > top.size { ancestor = parent(ancestor) }
+  while ancestor.size > top.size {
+    invariant descends_from(ancestor, top) == descends_from(name, top)
+
+    ancestor = parent(ancestor)
+  }
+
   ancestor == top
 }
