@@ -1,7 +1,7 @@
 // Severity levels, and a choice of them along the tree of logger names.
 must only panic explicitly
 
-import ./name as names
+import ./name as names { descends_from }
 
 // From the least severe to the most.
 pub type Level = trace | debug | info | warn | error | fatal
@@ -42,6 +42,46 @@ pub fn threshold(choices: Choices, name: Str) -> Threshold {
     if ancestor.is_empty() { return :off }
     ancestor = names.parent(ancestor)
   }
+}
+
+// The thresholds from `top` down, without those that only repeat a parent's.
+pub fn subtree(choices: Choices, top: Str) -> Choices {
+  claim every name: Text {
+    if descends_from(name, top) { inherited(result, name) == inherited(choices, name) }
+  }
+
+  claim every name, _ in result { descends_from(name, top) }
+
+  var kept: Choices = Map()
+  kept[top] = threshold(choices, top)
+  for name, chosen in choices {
+    if names.is_within(name, top) and chosen != threshold(choices, names.parent(name)) {
+      kept[name] = chosen
+    }
+  }
+
+  prove every name: Text {
+    if descends_from(name, top) { inherited(kept, name) == inherited(choices, name) }
+  } by {
+    repeats_are_needless(choices, kept, top, name)
+  }
+
+  kept
+}
+
+proof fn repeats_are_needless(choices: Choices, kept: Choices, top: Str, name: Str) {
+  require kept.has(top)
+  require every each, chosen in kept { chosen == inherited(choices, each) }
+  require every each, chosen in choices {
+    if descends_from(each, top) and not kept.has(each) {
+      chosen == inherited(choices, names.parent(each))
+    }
+  }
+
+  decreases name.size
+  claim if descends_from(name, top) { inherited(kept, name) == inherited(choices, name) }
+
+  if not name.is_empty() { repeats_are_needless(choices, kept, top, names.parent(name)) }
 }
 
 // The line that lists them, such as `levels shop=info shop.db=debug`. Parents precede children.

@@ -1,0 +1,28 @@
+fn choices(pairs: [(Str, Str)]) -> Choices {
+  Map.of(pairs, ((name, word)) => (copy name, levels.parse_threshold(word) else panic("a typo")))
+}
+
+fn Demand.line_for(self, top: Str) -> Text { levels.to_line(@for_service(top)) }
+
+test "with no watchers, a service is asked for nothing" {
+  expect Demand().line_for("shop") == "levels shop=off\n"
+}
+
+test "one watcher's quiet child doesn't hide what another inherits" {
+  var demand = Demand()
+  demand.set(1, choices([("shop", "debug"), ("shop.db", "off")]))
+  expect demand.line_for("shop") == "levels shop=debug shop.db=off\n"
+  demand.set(2, choices([("", "warn")]))
+  expect demand.line_for("shop") == "levels shop=debug shop.db=warn\n"
+  demand.set(1, none)
+  expect demand.line_for("shop") == "levels shop=warn\n"
+}
+
+test "a service hears only of its own loggers, and only where they differ from their parents" {
+  var demand = Demand()
+  demand.set(1, choices([("shop", "info"), ("shop.db", "debug"), ("shopping", "trace")]))
+  demand.set(2, choices([("shop.db.pool", "error"), ("shop.cart", "info")]))
+  expect demand.line_for("shop") == "levels shop=info shop.db=debug\n"
+  expect demand.line_for("shop.db.pool") == "levels shop.db.pool=debug\n"
+  expect demand.line_for("") == "levels *=off shop=info shop.db=debug shopping=trace\n"
+}
