@@ -6,6 +6,7 @@ import net
 import tasks
 import server/config
 import server/listener
+import ./hub { Hub }
 import ./talk
 
 data Options is cli.Cli {
@@ -20,13 +21,15 @@ fn main() {
     watchers: config.tokens_from_env("WATCHER_TOKENS"),
   }
 
-  has_listened = listener.serve(
-    address.host,
-    address.port,
-    talk.options,
-    port => Console.line("listening on {address.line_with_port(port)}"),
-    connection => talk.handle_connection(edit connection, access),
-    talk.send_goodbye,
-  )
-  if not has_listened { tasks.quit(1) }
+  with Hub = hub.new() {
+    has_listened = listener.serve(
+      address.host,
+      address.port,
+      talk.options,
+      port => Console.line("listening on {address.line_with_port(port)}"),
+      connection => talk.handle_connection(edit connection, access),
+      talk.send_goodbye,
+    )
+    if not has_listened { tasks.quit(1) }
+  }
 }

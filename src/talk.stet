@@ -5,19 +5,21 @@ import server/auth_throttle
 import server/config
 import server/listener
 import ./name as names
+import ./service
+import ./watcher
 
 const max_greeting_size = 1024
 
 pub const options: listener.Options = listener.Options {
   shutdown_timeout: 4s,
   files_per_connection: 0,
-  limits: tasks.Limits { cpu: :per_slice(10s), memory: 1 << 20 },
+  limits: tasks.Limits { cpu: :per_slice(10s), memory: 32 << 20 },
 }
 
 // A service's token belongs to a logger name, and lets it sign in at or below that name.
 pub data Access { services: config.Tokens, watchers: config.Tokens }
 
-type Client = service(name: Text) | watcher(owner: Text)
+type Client = service(name: Text) | watcher
 
 table Refusal   | message: Str {
   bad_greeting  | "begin with: service NAME TOKEN, or: watcher TOKEN"
@@ -30,16 +32,26 @@ table Refusal   | message: Str {
 pub fn handle_connection(edit connection: listener.Connection, access: Access) {
   connection.mark_idle()
   greeting = connection.read_line(max_greeting_size).utf8_lossy()
-  _ = sign_in(connection.socket, greeting, access) catch refusal {
+  client = sign_in(connection.socket, greeting, access) catch refusal {
     return connection.send("error {refusal.message}\n")
   }
 
-  connection.send("ok\n")
+  // A watcher may only listen, and a service may have nothing to say. TCP keepalive drops a dead
+  // one.
+  connection.idle_timeout = forever
+  connection.read_timeout = options.idle_timeout
+  match client {
+    :service(name) => service.serve(edit connection, name)
+    :watcher => watcher.serve(edit connection)
+  }
 }
 
 fn sign_in(socket: net.Conn, greeting: Str, access: Access) -> Client {
   match greeting.words().list() {
-    ["watcher", token] => :watcher(token_owner(socket, token, access.watchers))
+    ["watcher", token] => {
+      _ = token_owner(socket, token, access.watchers)
+      :watcher
+    }
     ["service", word, token] => {
       name = names.parse(word) else fail Refusal.bad_name
       owner = token_owner(socket, token, access.services)

@@ -1,0 +1,53 @@
+// A watcher's connection.
+import server/listener
+import ./demand { WatcherId }
+import ./hub { Hub }
+import ./levels { Threshold }
+import ./name as names
+
+const max_line_size = 1024
+
+// However the connection ends, even in a panic, the services stop sending for this watcher.
+unique type Seat { id: WatcherId } cleanup Hub.leave(id)
+
+type Command = choose(name: Text, threshold: Threshold?) | list_choices
+
+table Mistake     | message: Str {
+  unknown_command | "the commands are: watch LOGGER LEVEL, unwatch LOGGER, levels"
+  bad_name        | "bad logger name"
+  bad_level       | "the levels are: trace debug info warn error fatal off"
+}
+
+pub fn serve(edit connection: listener.Connection) fails listener.EndReason {
+  seat = Seat { id: Hub.join() else fail :full }
+  connection.send("ok\n")
+  loop {
+    connection.mark_idle()
+    line = connection.read_line(max_line_size)
+    connection.send(answer(seat, line.utf8_lossy()))
+  }
+}
+
+fn answer(seat: Seat, line: Str) -> Text {
+  command = parse_command(line) catch mistake { return "error {mistake.message}\n" }
+  match command {
+    :choose(name, threshold) => {
+      if Hub.choose(seat.id, name, threshold) { return "ok\n" }
+      "error at most {hub.max_choices} loggers can have a level\n"
+    }
+    :list_choices => levels.to_line(Hub.choices(seat.id))
+  }
+}
+
+fn parse_command(line: Str) -> Command {
+  match line.words().list() {
+    ["watch", name, level] => {
+      :choose(parse_name(name), levels.parse_threshold(level) else fail Mistake.bad_level)
+    }
+    ["unwatch", name] => :choose(parse_name(name), none)
+    ["levels"] => :list_choices
+    else => fail Mistake.unknown_command
+  }
+}
+
+fn parse_name(word: Str) -> Str { names.parse(word) else fail Mistake.bad_name }
