@@ -3,34 +3,61 @@
 must only panic explicitly
 
 import tasks
+import ./backlog { Backlog, Capacity, Message, PerLevel }
 import ./demand { Demand, WatcherId }
-import ./levels { Choices, Threshold }
+import ./levels { Choices, Level, Threshold, inherited }
 
 pub const max_watchers = 100
 pub const max_choices = 100
+pub const backlog_capacity = 4 << 20
 
 pub const demand_changed = tasks.Notify.new()
+const news_arrived = tasks.Notify.new()
 
-pub shared port Hub = State { join, leave, choose, choices, demand_version, levels_for }
+pub shared port Hub = State {
+  join,
+  leave,
+  choose,
+  choices,
+  demand_version,
+  levels_for,
+  publish,
+  has_news,
+  take_news,
+}
 
 pub type State {
+  capacity: Capacity,  // of each backlog
+  backlogs: Map<WatcherId, Backlog> = Map(),
   demand: Demand = Demand(),
   version: Size = 0,  // Counts the changes to `demand`.
   next_id: Size = 0,
 }
+  // Only the watchers who are here have a say in what services send.
+  claim every id: WatcherId { @demand.wishes.has(id) == @backlogs.has(id) }
+  claim every id, each in @backlogs { id < @next_id and each.capacity == @capacity }
+  claim @backlogs.size <= max_watchers
 
-pub fn new() -> State { State {} }
+// What a watcher is to be sent next.
+pub data News { drops: PerLevel, messages: List<Message> }
+
+pub fn new(capacity: Capacity) -> State { State { capacity } }
+
+// This is woken when the watcher has news.
+pub fn news_for(id: WatcherId) -> tasks.Notify { news_arrived.derive(id) }
 
 // Returns none if the hub has all the watchers that it can take.
 pub fn State.join(edit self) -> WatcherId? {
-  if @demand.wishes.size >= max_watchers { return none }
+  if @backlogs.size >= max_watchers { return none }
   id = @next_id
   @next_id += 1
+  @backlogs[id] = Backlog(@capacity)
   @demand.set(id, Map())
   id
 }
 
 pub fn State.leave(edit self, id: WatcherId) {
+  @backlogs.swap_remove(id)
   @demand.set(id, none)
   @announce_demand()
 }
@@ -52,9 +79,55 @@ fn State.announce_demand(edit self) {
 }
 
 pub fn State.choices(self, id: WatcherId) -> Choices {
-  @demand.wishes.get(id) else panic("a watcher acts only between joining and leaving")
+  @demand.wishes.get(id) else no_such_watcher()
 }
+
+fn no_such_watcher() -> never { panic("a watcher acts only between joining and leaving") }
 
 pub fn State.demand_version(self) -> Int { @version }
 
 pub fn State.levels_for(self, service: Str) -> Choices { @demand.for_service(service) }
+
+// Offers an entry to each watcher who wants it. It never waits for one.
+pub fn State.publish(edit self, logger: Str, level: Level, message: Message) {
+  claim identical(@demand, old @demand)
+  claim every id, before in old @backlogs {
+    if inherited(@demand.wishes[id], logger).allows(level) {
+      backlog.was_offered(before, @backlogs[id], level, message)
+    } else {
+      identical(@backlogs[id], before)
+    }
+  }
+
+  for id, choices in @demand.wishes {
+    invariant every each, before in old @backlogs {
+      if not _rest.has(each) and inherited(@demand.wishes[each], logger).allows(level) {
+        backlog.was_offered(before, @backlogs[each], level, message)
+      } else {
+        identical(@backlogs[each], before)
+      }
+    }
+
+    if not levels.threshold(choices, logger).allows(level) { continue }
+    edit waiting = @backlogs[id]
+    if not waiting.has_news() { news_for(id).wake_all() }
+    waiting.offer(level, message)
+  }
+}
+
+pub fn State.has_news(self, id: WatcherId) -> Bool {
+  (@backlogs.get(id) else no_such_watcher()).has_news()
+}
+
+// Takes the losses that the watcher hasn't been told of, and its oldest entries. It stops once
+// those come to `enough` bytes.
+pub fn State.take_news(edit self, id: WatcherId, enough: Size) -> News {
+  edit waiting = @backlogs.get(id) else no_such_watcher()
+  var messages = List<Message>(), size = 0
+  while size < enough and waiting.deliver() is some(message) {
+    size += message.size
+    messages.push(message)
+  }
+
+  News { drops: waiting.report_drops(), messages }
+}

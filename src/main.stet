@@ -21,7 +21,7 @@ fn main() {
     watchers: config.tokens_from_env("WATCHER_TOKENS"),
   }
 
-  with Hub = hub.new() {
+  with Hub = hub.new(hub.backlog_capacity) {
     has_listened = listener.serve(
       address.host,
       address.port,

@@ -150,3 +150,70 @@ test "quiet clients stay connected, but one that stalls within a line doesn't" w
     expect send("quiet", "levels\n") == "levels shop=info\n"
   })
 }
+
+test "each watcher gets just the entries that it chose, in order" with scenarios {
+  with_server(() => {
+    start_watcher("ann", ["watch * warn", "watch shop.db debug", "watch shop.db.pool off"])
+    start_watcher("bob", ["watch shop.db.pool trace"])
+    start_watcher("cat")
+    _ = start_service("shop")
+    lines = [
+      "log debug shop.db.query select 1\n",
+      "log info shop.cart nobody wants this\n",
+      "log fatal shop.db.pool exhausted\n",
+      "log error shop  two  spaces\n",
+    ]
+    expect send("shop", lines.join("")) == ""
+    expect receive("ann") == "{lines[0]}{lines[3]}"
+    expect receive("bob") == lines[2]
+    expect receive("cat") == ""
+  })
+}
+
+test "a service's bad line closes its connection, and reaches nobody" with scenarios {
+  with_server(() => {
+    start_watcher("ann", ["watch * trace"])
+    _ = start_service("shop")
+    expect_last_reply("shop", "log info mail hi\n", "error that logger isn't under your name\n")
+    expect receive("ann") == ""
+  })
+}
+
+// `count` entries of 10 KB, numbered from 0. A backlog holds about 400.
+fn large_entries(level: Str, count: Size) -> Text {
+  List.filled_by(count, i => "log {level} shop {i} {"x".repeat(10_000)}\n").join("")
+}
+
+// The total of the `dropped` lines for one level.
+fn dropped_in(text: Str, level: Str) -> Int {
+  text.lines().filter(line => line.starts_with("dropped ")).sum(line => {
+    line.words().filter_map(word => word.strip_prefix("{level}=")?.to_int()).sum()
+  })
+}
+
+test "a watcher who falls behind loses debug entries, is told, and delays nobody" with scenarios {
+  with_server(() => {
+    start_watcher("slow", ["watch shop debug"])
+    start_watcher("other", ["watch shop fatal"])
+    _ = start_service("shop")
+    _ = send("shop", large_entries("error", 100) + large_entries("debug", 500))
+    _ = send("shop", "log fatal shop down\n")
+    expect receive("other") == "log fatal shop down\n"
+
+    text = receive("slow")
+    expect text.count("log error ") == 100
+    expect text.ends_with("x\nlog fatal shop down\n")
+    expect text.contains("log debug shop 499 ") and not text.contains("log debug shop 0 ")
+    expect text.count("log debug ") + dropped_in(text, "debug") == 500
+  })
+}
+
+test "a watcher who stops reading for a minute is dropped, with its wishes" with scenarios {
+  with_server(() => {
+    start_watcher("stuck", ["watch shop debug"])
+    _ = start_service("shop")
+    expect send("shop", large_entries("debug", 30)) == ""
+    wait(3m)
+    expect receive("shop") == "levels shop=off\n"
+  })
+}

@@ -1,9 +1,8 @@
 // A service's connection.
 import server/listener
+import ./entry
 import ./hub { Hub }
 import ./levels
-
-const max_line_size = 1024
 
 pub fn serve(edit connection: listener.Connection, service: Str) fails listener.EndReason {
   connection.send("ok\n")
@@ -18,11 +17,15 @@ pub fn serve(edit connection: listener.Connection, service: Str) fails listener.
     }
 
     connection.mark_idle()
-    _ = connection.read_line_or(
-      max_line_size,
+    line = connection.read_line_or(
+      entry.max_size,
       hub.demand_changed,
       () => seen_version != Hub.demand_version(),
     ) else continue
-    return connection.send("error unknown command\n")
+    header = entry.parse_header(line, service) catch mistake {
+      return connection.send("error {mistake.message}\n")
+    }
+
+    Hub.publish(header.logger, header.level, Frozen.of(entry.first_line(header)))
   }
 }

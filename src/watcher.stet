@@ -1,11 +1,15 @@
 // A watcher's connection.
 import server/listener
+import ./backlog { PerLevel }
 import ./demand { WatcherId }
-import ./hub { Hub }
-import ./levels { Threshold }
+import ./hub { Hub, News }
+import ./levels { Level, Threshold }
 import ./name as names
 
 const max_line_size = 1024
+
+// An entry can't be dropped once it's in a batch, so batches are small.
+const batch_size = 32 << 10
 
 // However the connection ends, even in a panic, the services stop sending for this watcher.
 unique type Seat { id: WatcherId } cleanup Hub.leave(id)
@@ -22,10 +26,32 @@ pub fn serve(edit connection: listener.Connection) fails listener.EndReason {
   seat = Seat { id: Hub.join() else fail :full }
   connection.send("ok\n")
   loop {
+    connection.send(news_text(Hub.take_news(seat.id, batch_size)))
     connection.mark_idle()
-    line = connection.read_line(max_line_size)
+    line = connection.read_line_or(
+      max_line_size,
+      hub.news_for(seat.id),
+      () => Hub.has_news(seat.id),
+    ) else continue
     connection.send(answer(seat, line.utf8_lossy()))
   }
+}
+
+fn news_text(news: News) -> Text {
+  var text = drops_line(news.drops)
+  for message in news.messages { text.add(message.value) }
+  text
+}
+
+// A line such as `dropped 12 debug=10 info=2`, or nothing if there were no drops.
+fn drops_line(drops: PerLevel) -> Text {
+  if drops.sum() == 0 { return "" }
+  var line = "dropped {drops.sum()}"
+  for level in Level.all {
+    if drops[Int(level)] > 0 { line.add(" {level.name}={drops[Int(level)]}") }
+  }
+
+  line + "\n"
 }
 
 fn answer(seat: Seat, line: Str) -> Text {

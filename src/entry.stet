@@ -1,0 +1,47 @@
+// A log entry, as a service sends it and as a watcher gets it.
+import ./levels { Level }
+import ./name as names
+
+// The most that a service can send as one entry.
+pub const max_size = 256 << 10
+
+// An entry's first line.
+pub data Header { level: Level, logger: Str, text: [u8] }
+
+pub table Mistake | message: Str {
+  not_an_entry    | "expected: log LEVEL LOGGER TEXT"
+  bad_level       | "the levels are: trace debug info warn error fatal"
+  bad_name        | "bad logger name"
+  not_your_logger | "that logger isn't under your name"
+}
+
+pub fn parse_header(line: [u8], service: Str) -> Header {
+  // A service can't pass its entries off as another's.
+  claim if succeeds { names.descends_from(result.logger, service) }
+
+  (verb, after_verb) = line.cut(' ')
+  if verb != "log" { fail Mistake.not_an_entry }
+  (level_word, after_level) = (after_verb else fail Mistake.not_an_entry).cut(' ')
+  (name_word, text) = (after_level else fail Mistake.not_an_entry).cut(' ')
+
+  level = Level.from_name(level_word.utf8() else fail Mistake.bad_level) else fail Mistake.bad_level
+  logger = names.parse(name_word.utf8() else fail Mistake.bad_name) else fail Mistake.bad_name
+  if not names.is_within(logger, service) { fail Mistake.not_your_logger }
+  Header { level, logger, text: text else [] }
+}
+
+pub fn first_line(header: Header) -> Text {
+  "log {header.level.name} {names.show(header.logger)} {printable(header.text)}\n"
+}
+
+// Logs quote what strangers typed, and watchers read them in terminals. So a character that could
+// move the cursor or fake a line is replaced, as are bytes that aren't UTF-8.
+fn printable(bytes: [u8]) -> Text {
+  if bytes.all(byte => byte is ' '..='~' | '\t') { return bytes.utf8_lossy() }
+  var text = ""
+  for char in bytes.utf8_lossy().chars {
+    text.push_char(if char != '\t' and char.is_unsafe_to_print() { '\u{fffd}' } else { char })
+  }
+
+  text
+}

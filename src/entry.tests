@@ -1,0 +1,22 @@
+fn relay(line: [u8]) -> Text { first_line(parse_header(line, "shop")) }
+
+expect relay("log warn shop.db slow: 2 s") == "log warn shop.db slow: 2 s\n"
+expect relay("log warn shop") == "log warn shop \n"
+expect relay("log warn shop\u{e9} a") fails :bad_name
+expect relay("log off shop a") fails :bad_level
+expect relay("log warn shopping a") fails :not_your_logger
+expect relay("log warn * a") fails :not_your_logger
+
+test "a line that isn't an entry is refused" {
+  expect relay(each("", "log", "log warn", "logs warn shop a")) fails :not_an_entry
+}
+
+test "text is kept, apart from what a terminal would act on" {
+  expect printable("a\tcaf\u{e9} \u{1f525}") == "a\tcaf\u{e9} \u{1f525}"
+  expect printable("a\u{1b}[2J\rb\u{9b}\u{7f}") == "a\u{fffd}[2J\u{fffd}b\u{fffd}\u{fffd}"
+  expect printable([0xff, 'a']) == "\u{fffd}a"
+}
+
+test "no text can break a line" (bytes: List<u8>) {
+  expect printable(bytes).bytes.all(byte => byte >= ' ' or byte == '\t')
+}
