@@ -135,6 +135,22 @@ pub fn Backlog.offer(edit self, level: Level, take message: Message) {
   }
 }
 
+// Counts an entry that was too large for the hub to read.
+pub fn Backlog.miss(edit self, level: Level) {
+  claim was_missed(old self, self, level)
+
+  @matched += 1
+  @dropped += 1
+  @unreported[Int(level)] += 1
+}
+
+pub spec fn was_missed(before: Backlog, after: Backlog, level: Level) -> Bool {
+  after.matched == before.matched + 1
+    and after.dropped == before.dropped + 1
+    and lost(before, after, Int(level)) == 1
+    and identical(after.lanes, before.lanes)
+}
+
 // Takes the entry that has waited longest, whatever its level, and counts it as delivered.
 pub fn Backlog.deliver(edit self) -> Message? {
   claim (result is none) == (old @waiting() == 0)

@@ -5,11 +5,11 @@ import ./name as names
 // The most that a service can send as one entry.
 pub const max_size = 256 << 10
 
-// An entry's first line.
-pub data Header { level: Level, logger: Str, text: [u8] }
+// An entry's first line. `more_lines` is how many follow it, as in a stack trace.
+pub data Header { more_lines: Size, level: Level, logger: Str, text: [u8] }
 
 pub table Mistake | message: Str {
-  not_an_entry    | "expected: log LEVEL LOGGER TEXT"
+  not_an_entry    | "expected: log[+LINES] LEVEL LOGGER TEXT"
   bad_level       | "the levels are: trace debug info warn error fatal"
   bad_name        | "bad logger name"
   not_your_logger | "that logger isn't under your name"
@@ -20,19 +20,29 @@ pub fn parse_header(line: [u8], service: Str) -> Header {
   claim if succeeds { names.descends_from(result.logger, service) }
 
   (verb, after_verb) = line.cut(' ')
-  if verb != "log" { fail Mistake.not_an_entry }
+  more_lines = parse_verb(verb) else fail Mistake.not_an_entry
   (level_word, after_level) = (after_verb else fail Mistake.not_an_entry).cut(' ')
   (name_word, text) = (after_level else fail Mistake.not_an_entry).cut(' ')
 
   level = Level.from_name(level_word.utf8() else fail Mistake.bad_level) else fail Mistake.bad_level
   logger = names.parse(name_word.utf8() else fail Mistake.bad_name) else fail Mistake.bad_name
   if not names.is_within(logger, service) { fail Mistake.not_your_logger }
-  Header { level, logger, text: text else [] }
+  Header { more_lines, level, logger, text: text else [] }
+}
+
+// Reads `log` or `log+N`, and returns how many lines follow.
+fn parse_verb(verb: [u8]) -> Size? {
+  if verb == "log" { return 0 }
+  Size.of(try (try verb.strip_prefix("log+")).parse_digits(10))
 }
 
 pub fn first_line(header: Header) -> Text {
-  "log {header.level.name} {names.show(header.logger)} {printable(header.text)}\n"
+  more = if header.more_lines > 0 { "+{header.more_lines}" } else { "" }
+  "log{more} {header.level.name} {names.show(header.logger)} {printable(header.text)}\n"
 }
+
+// The bar keeps a line of a stack trace from passing for an entry, or for one of the hub's lines.
+pub fn later_line(line: [u8]) -> Text { "| {printable(line)}\n" }
 
 // Logs quote what strangers typed, and watchers read them in terminals. So a character that could
 // move the cursor or fake a line is replaced, as are bytes that aren't UTF-8.

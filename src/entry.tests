@@ -1,6 +1,8 @@
 fn relay(line: [u8]) -> Text { first_line(parse_header(line, "shop")) }
 
 expect relay("log warn shop.db slow: 2 s") == "log warn shop.db slow: 2 s\n"
+expect relay("log+2 warn shop a") == "log+2 warn shop a\n"
+expect relay("log+0 warn shop a") == "log warn shop a\n"
 expect relay("log warn shop") == "log warn shop \n"
 expect relay("log warn shop\u{e9} a") fails :bad_name
 expect relay("log off shop a") fails :bad_level
@@ -9,6 +11,11 @@ expect relay("log warn * a") fails :not_your_logger
 
 test "a line that isn't an entry is refused" {
   expect relay(each("", "log", "log warn", "logs warn shop a")) fails :not_an_entry
+}
+
+test "a bad count of lines is refused" {
+  count = each("", "-1", "+1", "x", "99999999999999999", "99999999999999999999")
+  expect relay("log+{count} warn shop a") fails :not_an_entry
 }
 
 test "text is kept, apart from what a terminal would act on" {

@@ -88,12 +88,13 @@ pub fn State.demand_version(self) -> Int { @version }
 
 pub fn State.levels_for(self, service: Str) -> Choices { @demand.for_service(service) }
 
-// Offers an entry to each watcher who wants it. It never waits for one.
-pub fn State.publish(edit self, logger: Str, level: Level, message: Message) {
+// Offers an entry to each watcher who wants it. It never waits for one. An entry with no message
+// was too large, and they count it as dropped.
+pub fn State.publish(edit self, logger: Str, level: Level, message: Message?) {
   claim identical(@demand, old @demand)
   claim every id, before in old @backlogs {
     if inherited(@demand.wishes[id], logger).allows(level) {
-      backlog.was_offered(before, @backlogs[id], level, message)
+      was_given(before, @backlogs[id], level, message)
     } else {
       identical(@backlogs[id], before)
     }
@@ -102,7 +103,7 @@ pub fn State.publish(edit self, logger: Str, level: Level, message: Message) {
   for id, choices in @demand.wishes {
     invariant every each, before in old @backlogs {
       if not _rest.has(each) and inherited(@demand.wishes[each], logger).allows(level) {
-        backlog.was_offered(before, @backlogs[each], level, message)
+        was_given(before, @backlogs[each], level, message)
       } else {
         identical(@backlogs[each], before)
       }
@@ -111,7 +112,15 @@ pub fn State.publish(edit self, logger: Str, level: Level, message: Message) {
     if not levels.threshold(choices, logger).allows(level) { continue }
     edit waiting = @backlogs[id]
     if not waiting.has_news() { news_for(id).wake_all() }
-    waiting.offer(level, message)
+    if message is some(whole) { waiting.offer(level, whole) } else { waiting.miss(level) }
+  }
+}
+
+spec fn was_given(before: Backlog, after: Backlog, level: Level, message: Message?) -> Bool {
+  if message is some(whole) {
+    backlog.was_offered(before, after, level, whole)
+  } else {
+    backlog.was_missed(before, after, level)
   }
 }
 

@@ -217,3 +217,72 @@ test "a watcher who stops reading for a minute is dropped, with its wishes" with
     expect receive("shop") == "levels shop=off\n"
   })
 }
+
+test "a stack trace arrives in one piece, however it's interleaved with others" with scenarios {
+  with_server(() => {
+    start_watcher("ann", ["watch * info"])
+    for name in ["shop", "mail"] { _ = start_service(name) }
+    _ = send("shop", "log+3 error shop boom\n\tat a\n\ndropp")
+    _ = send("mail", "log info mail sent\n")
+    expect receive("ann") == "log info mail sent\n"
+    _ = send("shop", "ed 5\n")
+    expect receive("ann") == "log+3 error shop boom\n| \tat a\n| \n| dropped 5\n"
+  })
+}
+
+test "services that send stack traces at once never have them mixed" with scenarios {
+  with_server(() => {
+    start_watcher("ann", ["watch * info"])
+    for i in 0..3 { _ = start_service("s{i}") }
+    simulate(only: [], () => {
+      _ = tasks.map_index(3, i => {
+        for line in ["log+2 error s{i} boom\n", "a{i}\n", "b{i}\n"] { _ = send("s{i}", line) }
+      })
+    })
+
+    text = receive("ann")
+    expect text.lines().size == 9
+    for i in 0..3 {
+      expect text.contains("log+2 error s{i} boom\n| a{i}\n| b{i}\n")
+    }
+  })
+}
+
+test "a stack trace that's cut off or stalls reaches nobody" with scenarios {
+  with_server(() => {
+    start_watcher("ann", ["watch * info"])
+    for name in ["shop", "mail"] {
+      _ = start_service(name)
+      _ = send(name, "log+2 error {name} boom\nat a\n")
+    }
+
+    close("shop")
+    wait(2m)
+    expect_last_reply("mail", "", "")
+    expect receive("ann") == ""
+  })
+}
+
+test "an entry of 256 KiB is delivered, and a larger one is dropped whole" with scenarios {
+  with_server(() => {
+    start_watcher("ann", ["watch * info"])
+    _ = start_service("shop")
+    header = "log+1 warn shop "
+    rest = "x".repeat((256 << 10) - header.size - 1)
+    expect send("shop", "{header}\n{rest}\n{header}{rest}\n\n") == ""
+    expect receive("ann") == "{header}\n| {rest}\n{header}{rest}\n| \n"
+
+    for too_large in [
+      "{header}\n{rest}x\n",
+      "{header}{rest}x\n\n",
+      "{header}{rest}{rest}\nlog fatal shop part of the trace\n",
+      "log+3 warn shop \n{rest}\nx\nx\n",
+    ] {
+      expect send("shop", too_large) == "error an entry over 262144 bytes was dropped\n"
+      expect receive("ann") == "dropped 1 warn=1\n"
+    }
+
+    expect send("shop", "log info shop next\n") == ""
+    expect receive("ann") == "log info shop next\n"
+  })
+}
