@@ -17,6 +17,8 @@ pub data Waiting { number: Size, message: Message }
 // A number for each level, by its position.
 pub type PerLevel = [Size; 6]
 
+pub data Tally { matched: Int, delivered: Int, waiting: Int, dropped: Int }
+
 pub type Backlog {
   pub readonly capacity: Capacity,
   // A queue for each level, by its position, with the oldest entry first.
@@ -199,6 +201,13 @@ pub fn Backlog.report_drops(edit self) -> PerLevel {
 }
 
 pub fn Backlog.waiting(self) -> Int { @matched - @delivered - @dropped }
+
+pub fn Backlog.tally(self) -> Tally {
+  claim result.matched == result.delivered + result.waiting + result.dropped
+  claim result.waiting == @lanes.sum(lane => lane.size)
+
+  Tally { matched: @matched, delivered: @delivered, waiting: @waiting(), dropped: @dropped }
+}
 
 // Whether there's an entry or a loss that the watcher hasn't been sent yet.
 pub fn Backlog.has_news(self) -> Bool { @waiting() > 0 or @dropped > @reported }

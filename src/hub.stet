@@ -3,7 +3,7 @@
 must only panic explicitly
 
 import tasks
-import ./backlog { Backlog, Capacity, Message, PerLevel }
+import ./backlog { Backlog, Capacity, Message, PerLevel, Tally }
 import ./demand { Demand, WatcherId }
 import ./levels { Choices, Level, Threshold, inherited }
 
@@ -38,8 +38,8 @@ pub type State {
   claim every id, each in @backlogs { id < @next_id and each.capacity == @capacity }
   claim @backlogs.size <= max_watchers
 
-// What a watcher is to be sent next.
-pub data News { drops: PerLevel, messages: List<Message> }
+// What a watcher is to be sent next, and its counts once it has been.
+pub data News { drops: PerLevel, messages: List<Message>, tally: Tally }
 
 pub fn new(capacity: Capacity) -> State { State { capacity } }
 
@@ -131,6 +131,18 @@ pub fn State.has_news(self, id: WatcherId) -> Bool {
 // Takes the losses that the watcher hasn't been told of, and its oldest entries. It stops once
 // those come to `enough` bytes.
 pub fn State.take_news(edit self, id: WatcherId, enough: Size) -> News {
+  // The counts add up, and they go up by just what the watcher is sent.
+  claim result.tally.matched == result.tally.delivered + result.tally.waiting + result.tally.dropped
+  claim result.tally == @backlogs[id].tally()
+    and result.tally.matched == (old @backlogs)[id].matched
+  claim result.tally.delivered == (old @backlogs)[id].delivered + result.messages.size
+  claim result.tally.dropped == (old @backlogs)[id].reported + result.drops.sum()
+  claim @backlogs[id].reported == result.tally.dropped
+
+  claim if enough > 0 and result.tally.waiting > 0 { not result.messages.is_empty() }
+  claim identical(@demand, old @demand)
+  claim every other, before in old @backlogs { other == id or identical(@backlogs[other], before) }
+
   edit waiting = @backlogs.get(id) else no_such_watcher()
   var messages = List<Message>(), size = 0
   while size < enough and waiting.deliver() is some(message) {
@@ -138,5 +150,6 @@ pub fn State.take_news(edit self, id: WatcherId, enough: Size) -> News {
     messages.push(message)
   }
 
-  News { drops: waiting.report_drops(), messages }
+  drops = waiting.report_drops()
+  News { drops, messages, tally: waiting.tally() }
 }

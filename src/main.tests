@@ -286,3 +286,31 @@ test "an entry of 256 KiB is delivered, and a larger one is dropped whole" with 
     expect receive("ann") == "log info shop next\n"
   })
 }
+
+// The number after `key=` in a line.
+fn field(line: Str, key: Str) -> Int {
+  line.words().filter_map(word => word.strip_prefix("{key}=")?.to_int()).first()
+    else panic("no {key}")
+}
+
+test "a watcher who is behind is still answered, with counts of just what it has read"
+    with scenarios {
+  with_server(() => {
+    start_watcher("slow", ["watch shop debug"])
+    _ = start_service("shop")
+    _ = send("shop", "log trace shop unwanted\n" + large_entries("debug", 500))
+
+    text = send("slow", "stats\n")
+    (before, after) = text.cut_text("stats ")
+    stats = (after else panic("no stats")).lines()[0]
+    expect field(stats, "matched") == 500
+    expect field(stats, "delivered") == before.count("log debug ")
+    expect field(stats, "dropped") == dropped_in(before, "debug")
+    expect field(stats, "waiting") == text.count("log debug ") - before.count("log debug ")
+    expect field(stats, "waiting") > 300
+
+    delivered = text.count("log debug ")
+    expect send("slow", "stats\n")
+      == "stats matched=500 delivered={delivered} waiting=0 dropped={500 - delivered}\n"
+  })
+}

@@ -1,6 +1,6 @@
 // A watcher's connection.
 import server/listener
-import ./backlog { PerLevel }
+import ./backlog { PerLevel, Tally }
 import ./demand { WatcherId }
 import ./hub { Hub, News }
 import ./levels { Level, Threshold }
@@ -14,10 +14,10 @@ const batch_size = 32 << 10
 // However the connection ends, even in a panic, the services stop sending for this watcher.
 unique type Seat { id: WatcherId } cleanup Hub.leave(id)
 
-type Command = choose(name: Text, threshold: Threshold?) | list_choices
+type Command = choose(name: Text, threshold: Threshold?) | list_choices | show_stats
 
 table Mistake     | message: Str {
-  unknown_command | "the commands are: watch LOGGER LEVEL, unwatch LOGGER, levels"
+  unknown_command | "the commands are: watch LOGGER LEVEL, unwatch LOGGER, levels, stats"
   bad_name        | "bad logger name"
   bad_level       | "the levels are: trace debug info warn error fatal off"
 }
@@ -54,6 +54,11 @@ fn drops_line(drops: PerLevel) -> Text {
   line + "\n"
 }
 
+fn stats_line(tally: Tally) -> Text {
+  Tally { matched, delivered, waiting, dropped } = tally
+  "stats matched={matched} delivered={delivered} waiting={waiting} dropped={dropped}\n"
+}
+
 fn answer(seat: Seat, line: Str) -> Text {
   command = parse_command(line) catch mistake { return "error {mistake.message}\n" }
   match command {
@@ -62,6 +67,11 @@ fn answer(seat: Seat, line: Str) -> Text {
       "error at most {hub.max_choices} loggers can have a level\n"
     }
     :list_choices => levels.to_line(Hub.choices(seat.id))
+    :show_stats => {
+      // The news goes first, so that the counts agree with all that the watcher has read.
+      news = Hub.take_news(seat.id, batch_size)
+      news_text(news) + stats_line(news.tally)
+    }
   }
 }
 
@@ -72,6 +82,7 @@ fn parse_command(line: Str) -> Command {
     }
     ["unwatch", name] => :choose(parse_name(name), none)
     ["levels"] => :list_choices
+    ["stats"] => :show_stats
     else => fail Mistake.unknown_command
   }
 }
