@@ -6,6 +6,7 @@ import tasks
 import ./backlog { Backlog, Capacity, Message, PerLevel, Tally }
 import ./demand { Demand, WatcherId }
 import ./levels { Choices, Level, Threshold, inherited }
+import ./name { descends_from }
 
 pub const max_watchers = 100
 pub const max_choices = 100
@@ -48,6 +49,14 @@ pub fn news_for(id: WatcherId) -> tasks.Notify { news_arrived.derive(id) }
 
 // Returns none if the hub has all the watchers that it can take.
 pub fn State.join(edit self) -> WatcherId? {
+  claim (result is none) == (old @backlogs.size == max_watchers)
+  claim if result is some(id) {
+    not (old @backlogs).has(id)
+      and @demand.wishes[id].is_empty()
+      and @backlogs[id].matched == 0
+      and others_are_untouched(old self, self, id)
+  }
+
   if @backlogs.size >= max_watchers { return none }
   id = @next_id
   @next_id += 1
@@ -57,6 +66,9 @@ pub fn State.join(edit self) -> WatcherId? {
 }
 
 pub fn State.leave(edit self, id: WatcherId) {
+  claim not @demand.wishes.has(id) and @version > old @version
+  claim others_are_untouched(old self, self, id)
+
   @backlogs.swap_remove(id)
   @demand.set(id, none)
   @announce_demand()
@@ -65,12 +77,32 @@ pub fn State.leave(edit self, id: WatcherId) {
 // Sets a watcher's threshold for a logger, or with none, has the logger follow its parent again.
 // Returns false if that would be one choice too many.
 pub fn State.choose(edit self, id: WatcherId, name: Str, threshold: Threshold?) -> Bool {
+  claim if result {
+    @version > old @version and every each: Text {
+      @demand.wishes[id].get(each)
+        == if each == name { threshold } else { (old @demand).wishes[id].get(each) }
+    }
+  } else {
+    identical(self, old self) and @demand.wishes[id].size >= max_choices
+  }
+
+  claim others_are_untouched(old self, self, id) and identical(@backlogs, old @backlogs)
+
   var choices = @choices(id)
   if threshold is some(chosen) { choices[name] = chosen } else { choices.swap_remove(name) }
   if choices.size > max_choices { return false }
   @demand.set(id, choices)
   @announce_demand()
   true
+}
+
+spec fn others_are_untouched(before: State, after: State, id: WatcherId) -> Bool {
+  every other: WatcherId {
+    if other != id {
+      identical(after.backlogs.get(other), before.backlogs.get(other))
+        and identical(after.demand.wishes.get(other), before.demand.wishes.get(other))
+    }
+  }
 }
 
 fn State.announce_demand(edit self) {
@@ -86,7 +118,15 @@ fn no_such_watcher() -> never { panic("a watcher acts only between joining and l
 
 pub fn State.demand_version(self) -> Int { @version }
 
-pub fn State.levels_for(self, service: Str) -> Choices { @demand.for_service(service) }
+pub fn State.levels_for(self, service: Str) -> Choices {
+  claim every name: Text, level: Level {
+    if descends_from(name, service) {
+      inherited(result, name).allows(level) == demand.is_wanted(@demand.wishes, name, level)
+    }
+  }
+
+  @demand.for_service(service)
+}
 
 // Offers an entry to each watcher who wants it. It never waits for one. An entry with no message
 // was too large, and they count it as dropped.
@@ -137,11 +177,11 @@ pub fn State.take_news(edit self, id: WatcherId, enough: Size) -> News {
     and result.tally.matched == (old @backlogs)[id].matched
   claim result.tally.delivered == (old @backlogs)[id].delivered + result.messages.size
   claim result.tally.dropped == (old @backlogs)[id].reported + result.drops.sum()
+  claim result.drops == (old @backlogs)[id].unreported
   claim @backlogs[id].reported == result.tally.dropped
 
   claim if enough > 0 and result.tally.waiting > 0 { not result.messages.is_empty() }
-  claim identical(@demand, old @demand)
-  claim every other, before in old @backlogs { other == id or identical(@backlogs[other], before) }
+  claim identical(@demand, old @demand) and others_are_untouched(old self, self, id)
 
   edit waiting = @backlogs.get(id) else no_such_watcher()
   var messages = List<Message>(), size = 0

@@ -1,0 +1,134 @@
+// Runs the hub beside a plain model of SPEC.md, which calls none of the hub's rules.
+
+const loggers: List<Text> = ["", "a", "a.b", "a.b.c", "a.bc", "ab", "ab.c"]
+const model_capacity = 700
+const off = 6
+
+type Seat = Int where 0 <= it < 3
+type Logger = Int where 0 <= it < 7
+type Rank = Int where 0 <= it < 6
+
+type Step =
+  | watch(Seat, Logger, Rank)
+  | silence(Seat, Logger)
+  | unwatch(Seat, Logger)
+  | reconnect(Seat)
+  | log(Logger, Rank, size: u8)
+  | log_too_large(Logger, Rank)
+  | read(Seat, enough: u8)
+
+type ModelWatcher {
+  id: WatcherId,
+  ranks: Map<Text, Int> = Map(),
+  waiting: List<(Int, Text)> = [],
+  untold: PerLevel = [0; 6],
+  matched: Int = 0,
+  delivered: Int = 0,
+  dropped: Int = 0,
+}
+
+fn is_under(logger: Str, top: Str) -> Bool { top == "" or "{logger}.".starts_with("{top}.") }
+
+// The rank that's set at the longest name above the logger.
+fn rank_at(ranks: Map<Text, Int>, logger: Str) -> Int {
+  above = ranks.keys().filter(top => is_under(logger, top))
+  ranks[above.max_by(top => top.size) else return off]
+}
+
+fn ModelWatcher.lose(edit self, rank: Int) {
+  @untold[rank] += 1
+  @dropped += 1
+}
+
+fn ModelWatcher.see(edit self, logger: Str, rank: Int, text: Text?) {
+  if rank < rank_at(@ranks, logger) { return }
+  @matched += 1
+  @waiting.push((rank, text else return @lose(rank)))
+  while @waiting.sum(entry => entry.1.size + 128) > model_capacity {
+    lost = @waiting.remove(@waiting.find_min_by(entry => entry.0) else panic("it isn't empty"))
+    @lose(lost.0)
+  }
+}
+
+fn ModelWatcher.expect_news(edit self, news: News, enough: Int) {
+  var texts = List<Text>()
+  while texts.sum(text => text.size) < enough and not @waiting.is_empty() {
+    texts.push(@waiting.remove(0).1)
+    @delivered += 1
+  }
+
+  expect news.messages.map(message => copy message.value) == texts
+  expect news.drops == replace(edit @untold, [0; 6])
+  expect news.tally
+    == Tally { matched: @matched, delivered: @delivered, waiting: @waiting.size, dropped: @dropped }
+}
+
+// Reads the levels as a service would, and compares them with what each watcher wants.
+fn expect_exact_levels(state: State, watchers: [ModelWatcher]) {
+  for service in loggers {
+    var told = Map<Text, Int>()
+    for name, threshold in state.levels_for(service) {
+      expect is_under(name, service)
+      told[name] = if threshold is :least(level) { Int(level) } else { off }
+    }
+
+    for logger in loggers.filter(logger => is_under(logger, service)) {
+      expect rank_at(told, logger) == watchers.map(each => rank_at(each.ranks, logger)).min()
+    }
+  }
+}
+
+fn connect(edit state: State) -> ModelWatcher {
+  ModelWatcher { id: state.join() else panic("there's room") }
+}
+
+fn take_step(edit state: State, edit watchers: List<ModelWatcher>, step: Step, number: Int) {
+  match step {
+    :watch(seat, at, rank) => {
+      expect state.choose(watchers[seat].id, loggers[at], :least(Level.all[rank]))
+      watchers[seat].ranks[loggers[at]] = rank
+    }
+    :silence(seat, at) => {
+      expect state.choose(watchers[seat].id, loggers[at], :off)
+      watchers[seat].ranks[loggers[at]] = off
+    }
+    :unwatch(seat, at) => {
+      expect state.choose(watchers[seat].id, loggers[at], none)
+      watchers[seat].ranks.swap_remove(loggers[at])
+    }
+    :reconnect(seat) => {
+      state.leave(watchers[seat].id)
+      watchers[seat] = connect(edit state)
+    }
+    :log(at, rank, size) => {
+      text = "{number}".pad_end(size)
+      state.publish(loggers[at], Level.all[rank], Frozen.of(text))
+      for edit each in watchers { each.see(loggers[at], rank, text) }
+    }
+    :log_too_large(at, rank) => {
+      state.publish(loggers[at], Level.all[rank], none)
+      for edit each in watchers { each.see(loggers[at], rank, none) }
+    }
+    :read(seat, enough) => {
+      news = state.take_news(watchers[seat].id, enough)
+      watchers[seat].expect_news(news, enough)
+    }
+  }
+}
+
+test "the hub agrees with a plain model" (steps: List<Step>) {
+  var state = new(model_capacity), watchers = List<ModelWatcher>()
+  for _ in 0..3 { watchers.push(connect(edit state)) }
+
+  // One watcher starts out wanting a lot, so that short runs fill a backlog too.
+  take_step(edit state, edit watchers, :watch(0, 1, 0), 0)
+  for number, step in steps {
+    take_step(edit state, edit watchers, step, number)
+    expect_exact_levels(state, watchers)
+    for each in watchers {
+      expect state.has_news(each.id) == (each.waiting.size + each.untold.sum() > 0)
+    }
+  }
+
+  for edit each in watchers { each.expect_news(state.take_news(each.id, 1000), 1000) }
+}
