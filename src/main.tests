@@ -1,6 +1,6 @@
 // These tests run the real main on a simulated network and clock.
 import tasks
-import server/scenarios { close, wait, write_bytes }
+import server/scenarios { checkpoint, close, send_sigterm, wait, write_bytes }
 
 const any_service_token = "any-service-0123456789"
 const shop_token = "shop-only-0123456789"
@@ -312,5 +312,34 @@ test "a watcher who is behind is still answered, with counts of just what it has
     delivered = text.count("log debug ")
     expect send("slow", "stats\n")
       == "stats matched=500 delivered={delivered} waiting=0 dropped={500 - delivered}\n"
+  })
+}
+
+test "a shutdown says goodbye, and doesn't wait for idle clients" with scenarios {
+  with_server(() => {
+    start_watcher("ann")
+    _ = start_service("shop")
+    since = checkpoint()
+    send_sigterm()
+    expect since.exit_codes() == [0]
+    expect checkpoint().at - since.at < 1000
+    for name in ["ann", "shop"] { expect_last_reply(name, "", "bye\n") }
+  })
+}
+
+test "a shutdown first sends a watcher what was waiting for it" with scenarios {
+  with_server(() => {
+    start_watcher("slow", ["watch shop debug"])
+    _ = start_service("shop")
+    _ = send("shop", large_entries("debug", 500))
+    (_, text) = tasks.all(
+      () => send_sigterm(),
+      () => {
+        wait(500ms)
+        receive("slow")
+      },
+    )
+    expect text.count("log debug ") + dropped_in(text, "debug") == 500
+    expect text.ends_with("x\nbye\n")
   })
 }

@@ -25,6 +25,15 @@ table Mistake     | message: Str {
 pub fn serve(edit connection: listener.Connection) fails listener.EndReason {
   seat = Seat { id: Hub.join() else fail :full }
   connection.send("ok\n")
+  follow(edit connection, seat) catch :draining {
+    // The hub is shutting down, so what's still waiting goes out now, ahead of the goodbye.
+    connection.send(news_text(Hub.take_news(seat.id, hub.backlog_capacity)))
+    connection.mark_idle()
+    fail :draining
+  }
+}
+
+fn follow(edit connection: listener.Connection, seat: Seat) fails listener.EndReason {
   loop {
     connection.send(news_text(Hub.take_news(seat.id, batch_size)))
     connection.mark_idle()
