@@ -25,6 +25,7 @@ pub shared port Hub = State {
   publish,
   has_news,
   take_news,
+  watcher_count,
 }
 
 pub type State {
@@ -115,6 +116,8 @@ pub fn State.choices(self, id: WatcherId) -> Choices {
 }
 
 fn no_such_watcher() -> never { panic("a watcher acts only between joining and leaving") }
+
+pub fn State.watcher_count(self) -> Int { @backlogs.size }
 
 pub fn State.demand_version(self) -> Int { @version }
 

@@ -1,4 +1,5 @@
 // A watcher's connection.
+import server/config
 import server/listener
 import ./backlog { PerLevel, Tally }
 import ./demand { WatcherId }
@@ -23,6 +24,11 @@ table Mistake     | message: Str {
 }
 
 pub fn serve(edit connection: listener.Connection) fails listener.EndReason {
+  // Every backlog could fill at once, and with its queues' spare room, take twice its capacity.
+  if not config.has_memory_for_growth((Hub.watcher_count() + 1) * 2 * hub.backlog_capacity) {
+    fail :full
+  }
+
   seat = Seat { id: Hub.join() else fail :full }
   connection.send("ok\n")
   follow(edit connection, seat) catch :draining {

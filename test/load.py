@@ -1,0 +1,171 @@
+#!/usr/bin/env python3
+"""Runs the built hub, for what a simulation can't show: real sockets, floods and memory."""
+import contextlib
+import os
+import socket
+import subprocess
+import threading
+import time
+
+PORT = int(os.environ["PORT"])
+SERVICE_TOKEN = "service-0123456789abcdef"
+WATCHER_TOKEN = "watcher-0123456789abcdef"
+TRACE = [b"\tat frame %d\n" % i for i in range(20)]
+
+
+class Client:
+    def __init__(self, greeting):
+        self.socket = socket.create_connection(("127.0.0.1", PORT), timeout=60)
+        self.lines = self.socket.makefile("rb")
+        self.welcome = self.ask(greeting)
+
+    def ask(self, line):
+        self.socket.sendall(line.encode() + b"\n")
+        return self.lines.readline()
+
+    def close(self):
+        self.lines.close()
+        self.socket.close()
+
+
+def watcher(*commands):
+    client = Client(f"watcher {WATCHER_TOKEN}")
+    assert client.welcome == b"ok\n", client.welcome
+    for command in commands:
+        assert client.ask(command) == b"ok\n"
+    return client
+
+
+def service(name):
+    client = Client(f"service {name} {SERVICE_TOKEN}")
+    client.levels = client.lines.readline()
+    return client
+
+
+def send_all(client, entries):
+    """Returns once the hub has handled the entries, which it has when it refuses the next line."""
+    client.socket.sendall(entries)
+    assert client.ask("end").startswith(b"error expected: log")
+
+
+@contextlib.contextmanager
+def running_hub(**settings):
+    tokens = {"SERVICE_TOKENS": f"*:{SERVICE_TOKEN}", "WATCHER_TOKENS": f"ann:{WATCHER_TOKEN}"}
+    hub = subprocess.Popen(
+        [os.environ["PROGRAM"], "--listen", f"127.0.0.1:{PORT}"],
+        env={**os.environ, **tokens, **settings},
+        stdout=subprocess.PIPE,
+    )
+    try:
+        assert hub.stdout.readline().startswith(b"listening on ")
+        yield
+        hub.terminate()
+        assert hub.wait(20) == 0
+    finally:
+        hub.kill()
+
+
+def fields(line):
+    pairs = (word.split("=") for word in line.decode().split() if "=" in word)
+    return {key: int(value) for key, value in pairs}
+
+
+def read_until_caught_up(client):
+    """Checks each stack trace and stats line, and returns (delivered, dropped) by level."""
+    delivered, dropped = {}, {}
+    client.socket.sendall(b"stats\n")
+    for line in client.lines:
+        verb, level = line.decode().split()[:2]
+        if verb == "dropped":
+            for name, count in fields(line).items():
+                dropped[name] = dropped.get(name, 0) + count
+        elif verb == "stats":
+            stats = fields(line)
+            assert stats["delivered"] == sum(delivered.values())
+            assert stats["dropped"] == sum(dropped.values())
+            assert stats["matched"] == stats["delivered"] + stats["waiting"] + stats["dropped"]
+            if stats["waiting"] == 0:
+                return delivered, dropped
+            client.socket.sendall(b"stats\n")
+        else:
+            delivered[level] = delivered.get(level, 0) + 1
+            if verb != "log":
+                assert [client.lines.readline() for _ in TRACE] == [b"| " + at for at in TRACE]
+    raise AssertionError("the hub hung up")
+
+
+def a_flood_costs_a_slow_watcher_only_debug_entries():
+    slow = watcher("watch * debug")
+    noise = b"log debug shop.db " + b"x" * 80 + b"\n"
+    trace = b"log+20 error shop boom\n" + b"".join(TRACE)
+    entries = (noise * 99 + trace) * 100
+    senders = [threading.Thread(target=send_all, args=(service("shop"), entries)) for _ in range(50)]
+    for sender in senders:
+        sender.start()
+    for sender in senders:
+        sender.join()
+
+    delivered, dropped = read_until_caught_up(slow)
+    assert delivered["error"] == 5_000 and list(dropped) == ["debug"]
+    assert delivered["debug"] + dropped["debug"] == 495_000
+
+
+def a_watcher_can_turn_a_flood_off():
+    ann = watcher("watch shop debug")
+    shops = [service("shop") for _ in range(20)]
+    is_over = threading.Event()
+
+    def flood(shop):
+        while not is_over.is_set():
+            shop.socket.sendall(b"log debug shop noise\n" * 1000)
+
+    def read_on():
+        while ann.socket.recv(1 << 20):
+            pass
+
+    senders = [threading.Thread(target=flood, args=(shop,), daemon=True) for shop in shops]
+    for thread in senders + [threading.Thread(target=read_on, daemon=True)]:
+        thread.start()
+    time.sleep(1)
+    ann.socket.sendall(b"unwatch shop\n")
+    for shop in shops:
+        assert shop.lines.readline() == b"levels shop=off\n"
+    is_over.set()
+    for sender in senders:
+        sender.join()
+
+
+def stalled_watchers_cannot_fill_the_memory():
+    watchers = []
+    while (client := Client(f"watcher {WATCHER_TOKEN}")).welcome == b"ok\n":
+        assert client.ask(f"watch shop.w{len(watchers)} info") == b"ok\n"
+        watchers.append(client)
+    assert client.welcome == b"error the hub is full\n" and 5 <= len(watchers) < 16
+
+    # Each is sent 60 of the largest entries, whose bytes each grow to three on the way.
+    for number in range(len(watchers)):
+        header = b"log info shop.w%d " % number
+        send_all(service("shop"), (header.ljust(256 << 10, b"\x1b") + b"\n") * 60)
+    for client in watchers:
+        delivered, dropped = read_until_caught_up(client)
+        assert delivered["info"] + dropped["info"] == 60
+
+
+def the_most_watchers_set_the_most_loggers():
+    watchers = [watcher(*(f"watch shop.w{i}.n{j} debug" for j in range(100))) for i in range(100)]
+    shop = service("shop")
+    assert shop.levels.count(b"=debug") == 10_000
+    watchers[0].close()
+    assert shop.lines.readline().count(b"=debug") == 9_900
+
+
+for check, memory in [
+    (a_flood_costs_a_slow_watcher_only_debug_entries, "256M"),
+    (a_watcher_can_turn_a_flood_off, "256M"),
+    (stalled_watchers_cannot_fill_the_memory, "128M"),
+    (the_most_watchers_set_the_most_loggers, "2G"),
+]:
+    start = time.monotonic()
+    with running_hub(STET_MEMORY=memory):
+        check()
+    print(f"{check.__name__}: {time.monotonic() - start:.1f} s", flush=True)
