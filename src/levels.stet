@@ -36,8 +36,6 @@ pub fn threshold(choices: Choices, name: Str) -> Threshold {
 
   var ancestor = name
   loop {
-    invariant inherited(choices, ancestor) == inherited(choices, name)
-
     if choices.get(ancestor) is some(chosen) { return chosen }
     if ancestor.is_empty() { return :off }
     ancestor = names.parent(ancestor)

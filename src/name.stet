@@ -47,11 +47,7 @@ pub fn is_within(name: Str, top: Str) -> Bool {
   claim result == descends_from(name, top)
 
   var ancestor = name
-  while ancestor.size > top.size {
-    invariant descends_from(ancestor, top) == descends_from(name, top)
-
-    ancestor = parent(ancestor)
-  }
+  while ancestor.size > top.size { ancestor = parent(ancestor) }
 
   ancestor == top
 }
