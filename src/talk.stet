@@ -13,6 +13,7 @@ const max_greeting_size = 1024
 pub const options: listener.Options = listener.Options {
   shutdown_timeout: 4s,
   files_per_connection: 0,
+  memory_per_connection: 128 << 10,  // A busy service was measured at about 90 KB.
   limits: tasks.Limits { cpu: :per_slice(10s), memory: 32 << 20 },
 }
 
