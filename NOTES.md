@@ -4,12 +4,27 @@
 - **Is there one tree of logger names, or one for each service?** One. A service signs in at a name in it, such as `shop`, and logs at or below that name.
 - **Which goes first among entries of one level?** The oldest, since a live tail is about what's happening now.
 - **When is an entry "delivered"?** When the hub takes it to write to the watcher's connection. Watchers don't acknowledge entries.
+- **What about a stack trace that's over the size limit?** It isn't cut short. It's dropped whatever its level, and the watchers who wanted it are told, as is the service.
 - **Who may connect?** The spec doesn't say. Logs are private and debug output is costly, so both services and watchers need a token.
 
 ## Rules that must always hold
 1. A service is asked for exactly the detail that some connected watcher wants: no less, no more, and nothing for a watcher who has gone.
 2. I get the entries that I asked for and no others, in the order that they reached the hub. A logger for which I chose nothing follows its parent.
-3. If I fall behind, I never lose an entry while a less severe one is kept for me, and I lose nothing while there's room.
+3. If I fall behind, I never lose an entry while a less severe one is kept for me, and I lose nothing while there's room. The one exception is an entry over the size limit.
 4. A stack trace reaches me whole or not at all.
 5. My delivered, waiting and dropped entries add up to those that matched, and I'm told of each dropped one once.
 6. A slow watcher holds up no service and no other watcher, and can't fill the hub's memory.
+
+## Other rules
+- An entry is matched when its last line reaches the hub. A later change of choices doesn't remove entries that are already waiting.
+- An entry that nobody wants is ignored without an error, since a service's levels can be a moment out of date.
+- Several services can sign in under one name. They're told the same levels, and watchers can't tell their entries apart.
+- An entry counts against a backlog as the bytes that the watcher would be sent, plus 128.
+- A large entry that finds the backlog nearly full of more severe ones pushes out everything less severe, and the older ones of its own level, before it's dropped itself.
+- A `dropped` line counts the losses since the last one. It comes ahead of the waiting entries, so it doesn't mark where the gaps are.
+- Bytes that aren't UTF-8, and characters that a terminal would act on (but not tabs), reach watchers as U+FFFD.
+- An entry that its service never finishes is neither delivered nor counted. A service hears of new levels only between entries.
+- A client may be silent for good between messages, but only for a minute within one, or before its first.
+- A watcher who closes its sending side has left. A watcher's line of over 1024 bytes ends its connection.
+- A watcher whose connection breaks, or who is disconnected for not reading, may have part of an entry. The last line then lacks its LF, or there are fewer lines than `log+N` said.
+- At a shutdown, a watcher has about three seconds to read what was waiting for it.
