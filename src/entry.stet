@@ -18,6 +18,7 @@ pub table Mistake | message: Str {
 pub fn parse_header(line: [u8], service: Str) -> Header {
   // A service can't pass its entries off as another's.
   claim if succeeds { names.descends_from(result.logger, service) }
+  claim if succeeds { is_harmless(result.logger) }
 
   (verb, after_verb) = line.cut(' ')
   more_lines = parse_verb(verb) else fail Mistake.not_an_entry
@@ -37,16 +38,33 @@ fn parse_verb(verb: [u8]) -> Size? {
 }
 
 pub fn first_line(header: Header) -> Text {
+  claim if is_harmless(header.logger) { is_one_line(result) }
+
   more = if header.more_lines > 0 { "+{header.more_lines}" } else { "" }
   "log{more} {header.level.name} {names.show(header.logger)} {printable(header.text)}\n"
 }
 
 // The bar keeps a line of a stack trace from passing for an entry, or for one of the hub's lines.
-pub fn later_line(line: [u8]) -> Text { "| {printable(line)}\n" }
+pub fn later_line(line: [u8]) -> Text {
+  claim result.starts_with("| ") and is_one_line(result)
+
+  "| {printable(line)}\n"
+}
+
+// Whether it has none of ASCII's control characters, such as LF, CR and ESC, apart from tabs.
+spec fn is_harmless(text: [u8]) -> Bool {
+  every byte in text { byte == '\t' or (byte >= ' ' and byte != 0x7f) }
+}
+
+spec fn is_one_line(text: [u8]) -> Bool {
+  text.last() == '\n' and is_harmless(text[..text.size - 1])
+}
 
 // Logs quote what strangers typed, and watchers read them in terminals. So a character that could
 // move the cursor or fake a line is replaced, as are bytes that aren't UTF-8.
 fn printable(bytes: [u8]) -> Text {
+  claim is_harmless(result)
+
   if bytes.all(byte => byte is ' '..='~' | '\t') { return bytes.utf8_lossy() }
   var text = ""
   for char in bytes.utf8_lossy().chars {

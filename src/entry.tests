@@ -27,3 +27,9 @@ test "text is kept, apart from what a terminal would act on" {
 test "no text can break a line" (bytes: List<u8>) {
   expect printable(bytes).bytes.all(byte => byte >= ' ' or byte == '\t')
 }
+
+test "neither kind of line lets a terminal's controls through" {
+  control = each("\r", "\u{1b}", "\u{7f}", "\u{9b}", "\u{2028}", "\u{202e}")
+  expect relay("log warn shop a{control}b") == "log warn shop a\u{fffd}b\n"
+  expect later_line("a{control}b") == "| a\u{fffd}b\n"
+}

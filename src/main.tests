@@ -230,6 +230,16 @@ test "a stack trace arrives in one piece, however it's interleaved with others" 
   })
 }
 
+test "no line of a stack trace can act on a watcher's terminal" with scenarios {
+  with_server(() => {
+    start_watcher("ann", ["watch * info"])
+    _ = start_service("shop")
+    _ = send("shop", "log+2 error shop \u{1b}[2J\r\na\rdropped 5\r\n\u{1b}[1A\u{9b}K\n")
+    expect receive("ann")
+      == "log+2 error shop \u{fffd}[2J\n| a\u{fffd}dropped 5\n| \u{fffd}[1A\u{fffd}K\n"
+  })
+}
+
 test "services that send stack traces at once never have them mixed" with scenarios {
   with_server(() => {
     start_watcher("ann", ["watch * info"])

@@ -8,12 +8,15 @@ pub const max_depth = 16
 const part_bytes = ascii_set_where(c => c is 'a'..='z' | 'A'..='Z' | '0'..='9' | '_' | '-' | '$')
 
 pub fn parse(word: Str) -> Str? {
-  if word == "*" { return "" }
-  if word.size > max_size or word.split('.').count() > max_depth { return none }
-  for part in word.split('.') {
-    if part.is_empty() or not part.bytes.all(byte => part_bytes.has(byte)) { return none }
+  // A name can be put in a line as it is, and can't pass for anything more than a name there.
+  claim if result is some(name) {
+    every byte in name.bytes { ' ' < byte <= '~' and byte != '=' }
   }
 
+  if word == "*" { return "" }
+  if word.size > max_size or word.split('.').count() > max_depth { return none }
+  if not word.bytes.all(byte => byte == '.' or part_bytes.has(byte)) { return none }
+  if word.split('.').any(part => part.is_empty()) { return none }
   word
 }
 
