@@ -208,6 +208,21 @@ test "a watcher who falls behind loses debug entries, is told, and delays nobody
   })
 }
 
+test "losses of several levels are reported in one line, with their total" with scenarios {
+  with_server(() => {
+    start_watcher("slow", ["watch shop debug"])
+    _ = start_service("shop")
+
+    // The errors leave no room for any of the others.
+    _ = send("shop", large_entries("error", 30) + large_entries("debug", 10))
+    _ = send("shop", large_entries("info", 2) + large_entries("error", 450))
+    text = receive("slow")
+    lost_errors = 480 - text.count("log error ")
+    expect text.lines().filter(line => not line.starts_with("log error "))
+      == ["dropped {12 + lost_errors} debug=10 info=2 error={lost_errors}"]
+  })
+}
+
 test "a watcher who stops reading for a minute is dropped, with its wishes" with scenarios {
   with_server(() => {
     start_watcher("stuck", ["watch shop debug"])

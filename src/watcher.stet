@@ -60,6 +60,9 @@ fn news_text(news: News) -> Text {
 
 // A line such as `dropped 12 debug=10 info=2`, or nothing if there were no drops.
 fn drops_line(drops: PerLevel) -> Text {
+  claim result.is_empty() == (every count in drops { count == 0 })
+  claim result.is_empty() or result.starts_with("dropped {drops.sum()} ")
+
   if drops.sum() == 0 { return "" }
   var line = "dropped {drops.sum()}"
   for level in Level.all {
