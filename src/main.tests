@@ -312,6 +312,26 @@ test "an entry of 256 KiB is delivered, and a larger one is dropped whole" with 
   })
 }
 
+test "an entry that's too large is counted by just the watchers who wanted it" with scenarios {
+  with_server(() => {
+    start_watcher("wants", ["watch mail.smtp warn"])
+    start_watcher("parent", ["watch mail trace", "watch mail.smtp off"])
+    start_watcher("severe", ["watch mail.smtp error"])
+    start_watcher("other", ["watch shop trace"])
+    _ = start_service("mail")
+    large = "x".repeat(256 << 10)
+    for too_large in ["log warn mail.smtp {large}\n", "log+1 warn mail.smtp a\n{large}\n"] {
+      expect send("mail", too_large) == "error an entry over 262144 bytes was dropped\n"
+      expect receive("wants") == "dropped 1 warn=1\n"
+    }
+
+    expect send("wants", "stats\n") == "stats matched=2 delivered=0 waiting=0 dropped=2\n"
+    for name in ["parent", "severe", "other"] {
+      expect send(name, "stats\n") == "stats matched=0 delivered=0 waiting=0 dropped=0\n"
+    }
+  })
+}
+
 // The number after `key=` in a line.
 fn field(line: Str, key: Str) -> Int {
   line.words().filter_map(word => word.strip_prefix("{key}=")?.to_int()).first()

@@ -3,6 +3,7 @@ import server/listener
 import ./entry
 import ./hub { Hub }
 import ./levels
+import ./name { descends_from }
 
 pub fn serve(edit connection: listener.Connection, service: Str) fails listener.EndReason {
   connection.send("ok\n")
@@ -27,6 +28,15 @@ pub fn serve(edit connection: listener.Connection, service: Str) fails listener.
 // Reads one entry and publishes it, unless the demand changes before its first line has arrived.
 // Nothing is published until the last line is here, so no watcher can get part of an entry.
 fn receive_entry(edit connection: listener.Connection, service: Str, seen_version: Int?) {
+  // Whatever its size, an entry is published once at most, as the logger and level that it gave.
+  claim Hub.publish.calls.size <= 1
+  claim before Hub.publish(logger, level, _) {
+    last entry.parse_header returned parsed
+      and logger == parsed.logger
+      and level == parsed.level
+      and descends_from(logger, service)
+  }
+
   arrived = connection.read_line_or(
     entry.max_size,
     hub.demand_changed,
@@ -60,6 +70,9 @@ fn read_line_within(edit connection: listener.Connection, room: Int) -> List<u8>
 
 // Skips the rest of an entry that's too large. The watchers who wanted it count it as dropped.
 fn drop_entry(edit connection: listener.Connection, header: entry.Header, unread_lines: Int) {
+  claim before Hub.publish(_, _, message) { message is none }
+  claim if succeeds { Hub.publish called }
+
   for _ in 0..unread_lines { connection.skip_line() }
   Hub.publish(header.logger, header.level, none)
   connection.send("error an entry over {entry.max_size} bytes was dropped\n")
