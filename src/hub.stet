@@ -18,6 +18,7 @@ const news_arrived = tasks.Notify.new()
 pub shared port Hub = State {
   join,
   leave,
+  withdraw,
   choose,
   choices,
   demand_version,
@@ -72,6 +73,16 @@ pub fn State.leave(edit self, id: WatcherId) {
 
   @backlogs.swap_remove(id)
   @demand.set(id, none)
+  @announce_demand()
+}
+
+// Forgets all that a watcher chose. Its backlog stays, and so does its place.
+pub fn State.withdraw(edit self, id: WatcherId) {
+  claim @demand.wishes[id].is_empty() and @version > old @version
+  claim others_are_untouched(old self, self, id) and identical(@backlogs, old @backlogs)
+
+  if not @backlogs.has(id) { no_such_watcher() }
+  @demand.set(id, Map())
   @announce_demand()
 }
 

@@ -12,6 +12,7 @@ type Step =
   | watch(Seat, Logger, Rank)
   | silence(Seat, Logger)
   | unwatch(Seat, Logger)
+  | withdraw(Seat)
   | reconnect(Seat)
   | log(Logger, Rank, size: u8)
   | log_too_large(Logger, Rank)
@@ -95,6 +96,10 @@ fn take_step(edit state: State, edit watchers: List<ModelWatcher>, step: Step, n
     :unwatch(seat, at) => {
       expect state.choose(watchers[seat].id, loggers[at], none)
       watchers[seat].ranks.swap_remove(loggers[at])
+    }
+    :withdraw(seat) => {
+      state.withdraw(watchers[seat].id)
+      watchers[seat].ranks = Map()
     }
     :reconnect(seat) => {
       state.leave(watchers[seat].id)

@@ -1,4 +1,5 @@
 // These tests run the real main on a simulated network and clock.
+import net
 import tasks
 import server/scenarios { checkpoint, close, send_sigterm, wait, write_bytes }
 
@@ -357,6 +358,77 @@ test "a watcher who is behind is still answered, with counts of just what it has
     delivered = text.count("log debug ")
     expect send("slow", "stats\n")
       == "stats matched=500 delivered={delivered} waiting=0 dropped={500 - delivered}\n"
+  })
+}
+
+// A watcher of shop's debug entries who has been sent `count` large ones, and has read none. It has
+// a plain socket, since `send` would read too.
+fn start_watcher_behind(count: Size) -> net.Conn {
+  socket = net.connect("127.0.0.1", scenarios.port)
+  socket.add("watcher {watcher_token}\nwatch shop debug\n")
+  wait(1s)
+  expect start_service("shop") == "levels shop=debug\n"
+  expect send("shop", large_entries("debug", count)) == ""
+  socket
+}
+
+// Returns all that arrives until the hub closes the connection, which it mustn't reset.
+fn read_to_end(socket: net.Conn) -> Text {
+  var bytes = List<u8>()
+  while tasks.limit_waits(5s, () => socket.next()) is some(more) { bytes.append(more) }
+  bytes.utf8_lossy()
+}
+
+test "a watcher who isn't reading can turn a flood off and on, and loses nothing" with scenarios {
+  with_server(() => {
+    slow = start_watcher_behind(30)
+    slow.add("levels\nunwatch shop\n")
+    expect receive("shop") == "levels shop=off\n"
+    expect send("shop", "log debug shop unwanted\n") == ""
+    slow.add("watch shop warn\n")
+    expect receive("shop") == "levels shop=warn\n"
+
+    // The replies come in order, between two entries.
+    (_, text) = tasks.all(() => send_sigterm(), () => read_to_end(slow))
+    replies = "levels shop=debug\nok\nok\n"
+    expect text.contains("x\n{replies}log ")
+    expect text.replace(replies, "") == "ok\nok\n{large_entries("debug", 30)}bye\n"
+  })
+}
+
+test "a watcher who leaves while it's behind takes its wishes along at once" with scenarios {
+  with_server(() => {
+    slow = start_watcher_behind(30)
+    is_too_long = each(false, true)
+    slow.add("levels\n")
+    if is_too_long { slow.add("a".repeat(2000)) } else { Net.shutdown(slow) }
+    expect receive("shop") == "levels shop=off\n"
+
+    // It still gets the rest of the entry that it was in, and its replies.
+    text = read_to_end(slow)
+    entries = large_entries("debug", text.count("log debug "))
+    goodbye = if is_too_long { "error line too long\n" } else { "" }
+    expect text == "ok\nok\n{entries}levels shop=debug\n{goodbye}"
+  })
+}
+
+test "a watcher who asks and never reads is hung up on, and its wishes go" with scenarios {
+  with_server(() => {
+    slow = start_watcher_behind(30)
+    slow.add("stats\n".repeat(4000))
+    expect receive("shop") == ""
+    slow.add("stats\n".repeat(2000))
+    wait(1s)
+    expect receive("shop") == "levels shop=off\n"
+    expect read_to_end(slow).ends_with(" dropped=0\nerror too many unread replies\n")
+  })
+}
+
+test "a watcher who reads its replies can ask for any number at once" with scenarios {
+  with_server(() => {
+    start_watcher("ann")
+    expect send("ann", "stats\n".repeat(10_000))
+      == "stats matched=0 delivered=0 waiting=0 dropped=0\n".repeat(10_000)
   })
 }
 

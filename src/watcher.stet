@@ -1,4 +1,6 @@
 // A watcher's connection.
+import net
+import tasks
 import server/config
 import server/listener
 import ./backlog { PerLevel, Tally }
@@ -6,11 +8,18 @@ import ./demand { WatcherId }
 import ./hub { Hub, News }
 import ./levels { Level, Threshold }
 import ./name as names
+import ./replies { Replies }
 
 const max_line_size = 1024
 
 // An entry can't be dropped once it's in a batch, so batches are small.
 const batch_size = 32 << 10
+
+// To stop reading commands at this limit would leave an `unwatch` waiting, so the hub hangs up.
+const max_unsent_replies = 256 << 10
+
+const write_timeout = 60s
+const shutdown_grace = 3s
 
 // However the connection ends, even in a panic, the services stop sending for this watcher.
 unique type Seat { id: WatcherId } cleanup Hub.leave(id)
@@ -31,26 +40,71 @@ pub fn serve(edit connection: listener.Connection) fails listener.EndReason {
 
   seat = Seat { id: Hub.join() else fail :full }
   connection.send("ok\n")
-  follow(edit connection, seat) catch :draining {
-    // The hub is shutting down, so what's still waiting goes out now, ahead of the goodbye.
-    connection.send(news_text(Hub.take_news(seat.id, hub.backlog_capacity)))
+  connection.flush()
+  with Replies = replies.new(hub.news_for(seat.id)) { follow(edit connection, seat) }
+}
+
+// Reading and writing are separate tasks, so that a watcher who is behind can still turn a flood
+// off, or leave, while a write to it is stuck.
+fn follow(edit connection: listener.Connection, seat: Seat) fails listener.EndReason {
+  socket = connection.socket
+  (reason, unsent) = tasks.race(
+    () => read_commands(edit connection, seat) catch reason { some(reason) },
+    () => write_news(socket, seat),
+  )
+
+  // The last write can be slow too, and the services shouldn't go on sending meanwhile.
+  Hub.withdraw(seat.id)
+  if reason is :aborted { fail :aborted }
+  var last = unsent else fail :aborted
+  last.extend(Replies.take_all())
+  if reason is :draining {
+    // The hub is shutting down, so what's still waiting goes out now, ahead of the goodbye. The
+    // listener has canceled this task, since to it, a watcher who is between commands is idle.
+    last.extend(news_text(Hub.take_news(seat.id, hub.backlog_capacity)))
+    tasks.uncanceled(shutdown_grace, () => send_now(edit connection, last))
+  } else {
+    send_now(edit connection, last)
+  }
+
+  if reason is some(ended) { fail ended }
+}
+
+fn send_now(edit connection: listener.Connection, bytes: [u8]) fails listener.EndReason {
+  connection.send(bytes)
+  connection.flush()
+  connection.mark_idle()
+}
+
+// Carries out each command as it arrives. It returns if the watcher leaves too many replies unread.
+fn read_commands(edit connection: listener.Connection, seat: Seat) -> listener.EndReason? {
+  loop {
     connection.mark_idle()
-    fail :draining
+    line = connection.read_line(max_line_size)
+    if not hub.news_for(seat.id).wait_until(1s, () => Replies.size() < max_unsent_replies) {
+      Replies.add("error too many unread replies\n")
+      return none
+    }
+
+    Replies.add(answer(seat, line.utf8_lossy()))
   }
 }
 
-fn follow(edit connection: listener.Connection, seat: Seat) fails listener.EndReason {
-  loop {
-    connection.send(news_text(Hub.take_news(seat.id, batch_size)))
-    connection.mark_idle()
-    line = connection.read_line_or(
-      max_line_size,
-      hub.news_for(seat.id),
-      () => Hub.has_news(seat.id),
-    ) else continue
-    connection.send(answer(seat, line.utf8_lossy()))
+// Writes replies and news until it's canceled, and then returns the rest of the write that it was
+// in. Returns none if the connection broke, or the watcher stopped reading.
+fn write_news(socket: net.Conn, seat: Seat) -> List<u8>? {
+  while hub.news_for(seat.id).wait_until(forever, () => has_output(seat)) {
+    // A `stats` reply counts the entries that were taken before it, so replies go first.
+    text = Replies.take_all() + news_text(Hub.take_news(seat.id, batch_size))
+    (outcome, sent) = net.write_counted(socket, text, write_timeout)
+    if tasks.is_canceled() { return copy text.bytes[sent..] }
+    if outcome is not :sent { return none }
   }
+
+  some([])
 }
+
+fn has_output(seat: Seat) -> Bool { Replies.size() > 0 or Hub.has_news(seat.id) }
 
 fn news_text(news: News) -> Text {
   var text = drops_line(news.drops)
@@ -86,8 +140,8 @@ fn answer(seat: Seat, line: Str) -> Text {
     }
     :list_choices => levels.to_line(Hub.choices(seat.id))
     :show_stats => {
-      // The news goes first, so that the counts agree with all that the watcher has read.
-      news = Hub.take_news(seat.id, batch_size)
+      // The losses go first, so that the counts agree with all that the watcher has read.
+      news = Hub.take_news(seat.id, 0)
       news_text(news) + stats_line(news.tally)
     }
   }

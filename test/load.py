@@ -58,7 +58,7 @@ def running_hub(**settings):
     )
     try:
         assert hub.stdout.readline().startswith(b"listening on ")
-        yield
+        yield hub
         hub.terminate()
         assert hub.wait(20) == 0
     finally:
@@ -94,7 +94,7 @@ def read_until_caught_up(client):
     raise AssertionError("the hub hung up")
 
 
-def a_flood_costs_a_slow_watcher_only_debug_entries():
+def a_flood_costs_a_slow_watcher_only_debug_entries(_hub):
     slow = watcher("watch * debug")
     noise = b"log debug shop.db " + b"x" * 80 + b"\n"
     trace = b"log+20 error shop boom\n" + b"".join(TRACE)
@@ -110,7 +110,7 @@ def a_flood_costs_a_slow_watcher_only_debug_entries():
     assert delivered["debug"] + dropped["debug"] == 495_000
 
 
-def a_watcher_can_turn_a_flood_off():
+def a_watcher_can_turn_a_flood_off(_hub):
     ann = watcher("watch shop debug")
     shops = [service("shop") for _ in range(20)]
     is_over = threading.Event()
@@ -135,7 +135,43 @@ def a_watcher_can_turn_a_flood_off():
         sender.join()
 
 
-def stalled_watchers_cannot_fill_the_memory():
+def watcher_behind():
+    """Returns a watcher whose socket is full, and the service that flooded it."""
+    slow, shop = watcher("watch shop debug"), service("shop")
+    send_all(service("shop"), (b"log debug shop ".ljust(99, b"x") + b"\n") * 100_000)
+    shop.socket.settimeout(5)
+    return slow, shop
+
+
+def a_watcher_who_reads_nothing_can_turn_a_flood_off(_hub):
+    slow, shop = watcher_behind()
+    slow.socket.sendall(b"levels\nunwatch shop\n")
+    assert shop.lines.readline() == b"levels shop=off\n"
+    slow.socket.sendall(b"watch shop warn\n")
+    assert shop.lines.readline() == b"levels shop=warn\n"
+    slow.socket.shutdown(socket.SHUT_WR)
+    assert shop.lines.readline() == b"levels shop=off\n"
+
+    # The write that was stuck is finished, so no line is torn.
+    lines = slow.lines.readlines()
+    assert all(len(line) == 100 for line in lines if line.startswith(b"log "))
+    replies = [line for line in lines if not line.startswith((b"log ", b"dropped "))]
+    assert replies == [b"levels shop=debug\n", b"ok\n", b"ok\n"]
+
+
+def a_shutdown_finishes_a_stuck_write(hub):
+    slow, _ = watcher_behind()
+    hub.terminate()
+    time.sleep(0.5)
+    *lines, last = slow.lines.readlines()
+    entries = [line for line in lines if line.startswith(b"log ")]
+    dropped = sum(fields(line)["debug"] for line in lines if not line.startswith(b"log "))
+    assert all(len(line) == 100 for line in entries)
+    assert len(entries) + dropped == 100_000 and last == b"bye\n"
+    assert hub.wait(20) == 0
+
+
+def stalled_watchers_cannot_fill_the_memory(_hub):
     watchers = []
     while (client := Client(f"watcher {WATCHER_TOKEN}")).welcome == b"ok\n":
         assert client.ask(f"watch shop.w{len(watchers)} info") == b"ok\n"
@@ -151,7 +187,7 @@ def stalled_watchers_cannot_fill_the_memory():
         assert delivered["info"] + dropped["info"] == 60
 
 
-def the_most_watchers_set_the_most_loggers():
+def the_most_watchers_set_the_most_loggers(_hub):
     watchers = [watcher(*(f"watch shop.w{i}.n{j} debug" for j in range(100))) for i in range(100)]
     shop = service("shop")
     assert shop.levels.count(b"=debug") == 10_000
@@ -162,10 +198,12 @@ def the_most_watchers_set_the_most_loggers():
 for check, memory in [
     (a_flood_costs_a_slow_watcher_only_debug_entries, "256M"),
     (a_watcher_can_turn_a_flood_off, "256M"),
+    (a_watcher_who_reads_nothing_can_turn_a_flood_off, "256M"),
+    (a_shutdown_finishes_a_stuck_write, "256M"),
     (stalled_watchers_cannot_fill_the_memory, "128M"),
     (the_most_watchers_set_the_most_loggers, "2G"),
 ]:
     start = time.monotonic()
-    with running_hub(STET_MEMORY=memory):
-        check()
+    with running_hub(STET_MEMORY=memory) as hub:
+        check(hub)
     print(f"{check.__name__}: {time.monotonic() - start:.1f} s", flush=True)
