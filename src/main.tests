@@ -224,12 +224,14 @@ test "losses of several levels are reported in one line, with their total" with 
   })
 }
 
-test "a watcher who stops reading for a minute is dropped, with its wishes" with scenarios {
+test "a watcher who stops reading for two minutes is dropped, with its wishes" with scenarios {
   with_server(() => {
     start_watcher("stuck", ["watch shop debug"])
     _ = start_service("shop")
     expect send("shop", large_entries("debug", 30)) == ""
-    wait(3m)
+    wait(110s)
+    expect receive("shop") == ""
+    wait(30s)
     expect receive("shop") == "levels shop=off\n"
   })
 }
@@ -409,6 +411,19 @@ test "a watcher who leaves while it's behind takes its wishes along at once" wit
     entries = large_entries("debug", text.count("log debug "))
     goodbye = if is_too_long { "error line too long\n" } else { "" }
     expect text == "ok\nok\n{entries}levels shop=debug\n{goodbye}"
+  })
+}
+
+test "a watcher whose reading shows only every 90 seconds stays connected" with scenarios {
+  with_server(() => {
+    slow = start_watcher_behind(100)
+    for _ in 0..4 {
+      wait(90s)
+      var bytes = List<u8>()
+      while bytes.size < 128 << 10 { bytes.append(slow.next() else panic("the hub hung up")) }
+    }
+
+    expect receive("shop") == ""
   })
 }
 

@@ -18,7 +18,10 @@ const batch_size = 32 << 10
 // To stop reading commands at this limit would leave an `unwatch` waiting, so the hub hangs up.
 const max_unsent_replies = 256 << 10
 
-const write_timeout = 60s
+// TCP shows a reader's progress only in steps, of about 128 KB on Linux. At 2 KB/s, each takes just
+// over a minute, and until it comes, that watcher looks like one who has stopped.
+const write_timeout = 2m
+
 const shutdown_grace = 3s
 
 // However the connection ends, even in a panic, the services stop sending for this watcher.
@@ -39,6 +42,7 @@ pub fn serve(edit connection: listener.Connection) fails listener.EndReason {
   }
 
   seat = Seat { id: Hub.join() else fail :full }
+  connection.write_timeout = write_timeout
   connection.send("ok\n")
   connection.flush()
   with Replies = replies.new(hub.news_for(seat.id)) { follow(edit connection, seat) }
@@ -98,6 +102,10 @@ fn write_news(socket: net.Conn, seat: Seat) -> List<u8>? {
     text = Replies.take_all() + news_text(Hub.take_news(seat.id, batch_size))
     (outcome, sent) = net.write_counted(socket, text, write_timeout)
     if tasks.is_canceled() { return copy text.bytes[sent..] }
+    if outcome is :timed_out {
+      Log.line("a watcher took nothing for {write_timeout}, and was dropped")
+    }
+
     if outcome is not :sent { return none }
   }
 

@@ -195,15 +195,18 @@ def the_most_watchers_set_the_most_loggers(_hub):
     assert shop.lines.readline().count(b"=debug") == 9_900
 
 
-for check, memory in [
+checks = [
     (a_flood_costs_a_slow_watcher_only_debug_entries, "256M"),
     (a_watcher_can_turn_a_flood_off, "256M"),
     (a_watcher_who_reads_nothing_can_turn_a_flood_off, "256M"),
     (a_shutdown_finishes_a_stuck_write, "256M"),
     (stalled_watchers_cannot_fill_the_memory, "128M"),
     (the_most_watchers_set_the_most_loggers, "2G"),
-]:
-    start = time.monotonic()
-    with running_hub(STET_MEMORY=memory) as hub:
-        check(hub)
-    print(f"{check.__name__}: {time.monotonic() - start:.1f} s", flush=True)
+]
+
+if __name__ == "__main__":
+    for check, memory in checks:
+        start = time.monotonic()
+        with running_hub(STET_MEMORY=memory) as hub:
+            check(hub)
+        print(f"{check.__name__}: {time.monotonic() - start:.1f} s", flush=True)
