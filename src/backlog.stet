@@ -37,7 +37,9 @@ pub type Backlog {
   // The entries that are waiting fit in its capacity.
   claim @used == @lanes.sum(lane => lane_cost(lane)) and 0 <= @used <= @capacity
 
+  // Their numbers give the order in which they came, across the lanes too.
   claim every lane in @lanes { is_in_order(items(lane), @matched) }
+  claim has_no_ties(@lanes)
 
 pub fn cost(message: Message) -> Int { message.size + entry_overhead }
 
@@ -48,6 +50,12 @@ spec fn lane_cost(lane: Deque<Waiting>) -> Int { items(lane).sum(entry => cost(e
 spec fn is_in_order(entries: [Waiting], next_number: Int) -> Bool {
   every j in 0..entries.size {
     entries[j].number < next_number and every i in 0..j { entries[i].number < entries[j].number }
+  }
+}
+
+spec fn has_no_ties(lanes: [Deque<Waiting>; 6]) -> Bool {
+  every high in 0..6, low in 0..high {
+    every a in items(lanes[low]), b in items(lanes[high]) { a.number != b.number }
   }
 }
 
@@ -121,6 +129,7 @@ pub fn Backlog.offer(edit self, level: Level, take message: Message) {
   while @used > @capacity {
     invariant @used == @lanes.sum(lane => lane_cost(lane))
     invariant every lane in @lanes { is_in_order(items(lane), @matched) }
+    invariant has_no_ties(@lanes)
     invariant was_offered(old self, self, level, old message)
     invariant lost_least_severe(old self, self)
     invariant @dropped == old @dropped
@@ -130,11 +139,27 @@ pub fn Backlog.offer(edit self, level: Level, take message: Message) {
     }
 
     at = @lanes.find_where(lane => not lane.is_empty()) else never
+    spec before = @lanes
     entry = @lanes[at].pop_front() else never
+    proof popping_keeps_order(before, @lanes, at, @matched)
     @used -= cost(entry.message)
     @dropped += 1
     @unreported[at] += 1
   }
+}
+
+proof fn popping_keeps_order(
+  before: [Deque<Waiting>; 6],
+  after: [Deque<Waiting>; 6],
+  from: Int,
+  next_number: Int,
+) {
+  require has_no_ties(before), every lane in before { is_in_order(items(lane), next_number) }
+  require every at in 0..6 {
+    is_rest(items(after[at]), items(before[at]), if at == from { 1 } else { 0 })
+  }
+
+  claim has_no_ties(after) and every lane in after { is_in_order(items(lane), next_number) }
 }
 
 // Counts an entry that was too large for the hub to read.
@@ -154,10 +179,10 @@ pub spec fn was_missed(before: Backlog, after: Backlog, level: Level) -> Bool {
 }
 
 // Takes the entry that has waited longest, whatever its level, and counts it as delivered.
-pub fn Backlog.deliver(edit self) -> Message? {
+fn Backlog.deliver(edit self) -> Waiting? {
   claim (result is none) == (old @waiting() == 0)
-  claim if result is some(message) {
-    any at in 0..6 { was_delivered(old self, self, at, message) }
+  claim if result is some(oldest) {
+    any at in 0..6 { was_delivered(old self, self, at, oldest) }
   } else {
     identical(self, old self)
   }
@@ -165,19 +190,84 @@ pub fn Backlog.deliver(edit self) -> Message? {
   entry = try @lanes[try oldest_lane(@lanes)].pop_front()
   @used -= cost(entry.message)
   @delivered += 1
-  entry.message
+  entry
 }
 
-// Whether `message` was the oldest entry of all, and is the only one that has left its lane.
-spec fn was_delivered(before: Backlog, after: Backlog, from: Int, message: Message) -> Bool {
-  before.lanes[from].first() is some(first)
-    and first.message == message
+// Whether `first` was the oldest entry of all, and is the only one that has left its lane.
+spec fn was_delivered(before: Backlog, after: Backlog, from: Int, first: Waiting) -> Bool {
+  before.lanes[from].first() == first
     and after.delivered == before.delivered + 1
     and every at in 0..6 {
       is_rest(items(after.lanes[at]), items(before.lanes[at]), if at == from { 1 } else { 0 })
         and every entry in items(before.lanes[at]) { first.number <= entry.number }
     }
 }
+
+// Delivers the oldest entries, until they come to `enough` bytes or there are no more.
+pub fn Backlog.deliver_batch(edit self, enough: Size) -> List<Waiting> {
+  claim were_taken(old self, self, result) and is_batch(result, enough, @waiting())
+  claim @delivered == old @delivered + result.size
+
+  var batch = List<Waiting>(), size = 0
+  while size < enough {
+    invariant were_taken(old self, self, batch)
+    invariant size == bytes_in(batch)
+
+    spec before = self
+    entry = @deliver() else break
+    proof one_more_is_taken(old self, before, self, batch, entry)
+    size += entry.message.size
+    batch.push(entry)
+  }
+
+  batch
+}
+
+// Whether `taken` has the oldest entries of `before`, each once and in the order that they came,
+// and all the others are still waiting in `after`.
+pub spec fn were_taken(before: Backlog, after: Backlog, taken: [Waiting]) -> Bool {
+  is_in_order(taken, before.matched)
+    and every entry in taken {
+      any at in 0..6 { items(before.lanes[at]).has(entry) }
+    }
+    and every at in 0..6 {
+      is_split(items(before.lanes[at]), taken, items(after.lanes[at]))
+    }
+}
+
+// Whether the front of a lane is among those taken, and the rest of it came later than they did.
+spec fn is_split(lane: [Waiting], taken: [Waiting], rest: [Waiting]) -> Bool {
+  is_rest(rest, lane, lane.size - rest.size)
+    and every i in 0..lane.size - rest.size { taken.has(lane[i]) }
+    and every gone in taken, kept in rest { gone.number < kept.number }
+}
+
+proof fn one_more_is_taken(
+  start: Backlog,
+  before: Backlog,
+  after: Backlog,
+  taken: [Waiting],
+  next: Waiting,
+) {
+  require were_taken(start, before, taken)
+  require any from in 0..6 { was_delivered(before, after, from, next) }
+  claim were_taken(start, after, taken + [next])
+
+  prove any at in 0..6 { items(start.lanes[at]).has(next) }
+  prove next.number < start.matched and every gone in taken { gone.number < next.number }
+  prove every at in 0..6, kept in items(after.lanes[at]) { next.number < kept.number }
+  prove every at in 0..6 {
+    is_split(items(start.lanes[at]), taken + [next], items(after.lanes[at]))
+  }
+}
+
+// Whether a batch stops as soon as it has enough, and no sooner unless nothing is left.
+pub spec fn is_batch(batch: [Waiting], enough: Int, left: Int) -> Bool {
+  (bytes_in(batch) >= enough or left == 0)
+    and (batch.is_empty() or bytes_in(batch[..batch.size - 1]) < enough)
+}
+
+spec fn bytes_in(entries: [Waiting]) -> Int { entries.sum(entry => entry.message.size) }
 
 fn oldest_lane(lanes: [Deque<Waiting>; 6]) -> Int? {
   var oldest: Int? = none, oldest_number = 0

@@ -5,7 +5,7 @@ fn Backlog.add(edit self, level: Level, text: Str) { @offer(level, Frozen.of(cop
 
 fn Backlog.deliver_all(edit self) -> List<Text> {
   var texts = List<Text>()
-  while @deliver() is some(message) { texts.push(message.value) }
+  while @deliver() is some(entry) { texts.push(entry.message.value) }
   texts
 }
 
@@ -58,7 +58,7 @@ test "a backlog agrees with a plain list" (steps: List<Step>) {
       }
       :deliver => {
         expected = if model.is_empty() { none } else { some(model.remove(0).1) }
-        expect backlog.deliver().map(message => copy message.value) == expected
+        expect backlog.deliver().map(entry => copy entry.message.value) == expected
       }
       :report => expect backlog.report_drops() == replace(edit lost, [0; 6])
     }

@@ -3,7 +3,7 @@
 must only panic explicitly
 
 import tasks
-import ./backlog { Backlog, Capacity, Message, PerLevel, Tally }
+import ./backlog { Backlog, Capacity, Message, PerLevel, Tally, Waiting }
 import ./demand { Demand, WatcherId }
 import ./levels { Choices, Level, Threshold, inherited }
 import ./name { descends_from }
@@ -42,7 +42,7 @@ pub type State {
   claim @backlogs.size <= max_watchers
 
 // What a watcher is to be sent next, and its counts once it has been.
-pub data News { drops: PerLevel, messages: List<Message>, tally: Tally }
+pub data News { drops: PerLevel, entries: List<Waiting>, tally: Tally }
 
 pub fn new(capacity: Capacity) -> State { State { capacity } }
 
@@ -185,25 +185,24 @@ pub fn State.has_news(self, id: WatcherId) -> Bool {
 // Takes the losses that the watcher hasn't been told of, and its oldest entries. It stops once
 // those come to `enough` bytes.
 pub fn State.take_news(edit self, id: WatcherId, enough: Size) -> News {
+  // It's sent the oldest of its waiting entries, whole and in order, and the rest go on waiting.
+  claim backlog.were_taken((old @backlogs)[id], @backlogs[id], result.entries)
+  claim backlog.is_batch(result.entries, enough, result.tally.waiting)
+
   // The counts add up, and they go up by just what the watcher is sent.
   claim result.tally.matched == result.tally.delivered + result.tally.waiting + result.tally.dropped
   claim result.tally == @backlogs[id].tally()
     and result.tally.matched == (old @backlogs)[id].matched
-  claim result.tally.delivered == (old @backlogs)[id].delivered + result.messages.size
+  claim result.tally.delivered == (old @backlogs)[id].delivered + result.entries.size
   claim result.tally.dropped == (old @backlogs)[id].reported + result.drops.sum()
   claim result.drops == (old @backlogs)[id].unreported
   claim @backlogs[id].reported == result.tally.dropped
 
-  claim if enough > 0 and result.tally.waiting > 0 { not result.messages.is_empty() }
+  claim if enough > 0 and result.tally.waiting > 0 { not result.entries.is_empty() }
   claim identical(@demand, old @demand) and others_are_untouched(old self, self, id)
 
   edit waiting = @backlogs.get(id) else no_such_watcher()
-  var messages = List<Message>(), size = 0
-  while size < enough and waiting.deliver() is some(message) {
-    size += message.size
-    messages.push(message)
-  }
-
+  entries = waiting.deliver_batch(enough)
   drops = waiting.report_drops()
-  News { drops, messages, tally: waiting.tally() }
+  News { drops, entries, tally: waiting.tally() }
 }

@@ -58,7 +58,7 @@ fn ModelWatcher.expect_news(edit self, news: News, enough: Int) {
     @delivered += 1
   }
 
-  expect news.messages.map(message => copy message.value) == texts
+  expect news.entries.map(entry => copy entry.message.value) == texts
   expect news.drops == replace(edit @untold, [0; 6])
   expect news.tally
     == Tally { matched: @matched, delivered: @delivered, waiting: @waiting.size, dropped: @dropped }

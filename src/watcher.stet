@@ -115,8 +115,11 @@ fn write_news(socket: net.Conn, seat: Seat) -> List<u8>? {
 fn has_output(seat: Seat) -> Bool { Replies.size() > 0 or Hub.has_news(seat.id) }
 
 fn news_text(news: News) -> Text {
+  claim result.bytes
+    == drops_line(news.drops).bytes + news.entries.flat_map(entry => entry.message.bytes)
+
   var text = drops_line(news.drops)
-  for message in news.messages { text.add(message.value) }
+  for entry in news.entries { text.add(entry.message.value) }
   text
 }
 
