@@ -92,8 +92,20 @@ spec fn had_no_room(
     and after.used + cost(entry.message) > after.capacity
 }
 
+// Whether nothing was lost while there was room, and the dropping stopped once the rest fitted.
+pub spec fn lost_only_for_room(
+  before: Backlog,
+  after: Backlog,
+  level: Level,
+  message: Message,
+) -> Bool {
+  after.dropped == before.dropped
+    or (before.used + cost(message) > before.capacity
+      and any at in 0..6 { had_no_room(before, after, level, message, at) })
+}
+
 // Whether no entry was lost while a less severe one was kept.
-spec fn lost_least_severe(before: Backlog, after: Backlog) -> Bool {
+pub spec fn lost_least_severe(before: Backlog, after: Backlog) -> Bool {
   every high in 0..6 {
     if lost(before, after, high) > 0 {
       every low in 0..high { after.lanes[low].is_empty() }
@@ -116,11 +128,7 @@ pub fn Backlog.new(capacity: Capacity) -> Backlog {
 pub fn Backlog.offer(edit self, level: Level, take message: Message) {
   claim was_offered(old self, self, level, old message)
   claim lost_least_severe(old self, self)
-
-  // Nothing is lost while there's room, and it stops dropping as soon as the rest fit.
-  claim @dropped == old @dropped
-    or any at in 0..6 { had_no_room(old self, self, level, old message, at) }
-  claim if old @used + cost(old message) <= @capacity { @dropped == old @dropped }
+  claim lost_only_for_room(old self, self, level, old message)
 
   @used += cost(message)
   @lanes[Int(level)].push_back(Waiting { number: @matched, message })
@@ -174,8 +182,11 @@ pub fn Backlog.miss(edit self, level: Level) {
 pub spec fn was_missed(before: Backlog, after: Backlog, level: Level) -> Bool {
   after.matched == before.matched + 1
     and after.dropped == before.dropped + 1
-    and lost(before, after, Int(level)) == 1
+    and after.reported == before.reported
     and identical(after.lanes, before.lanes)
+    and every at in 0..6 {
+      lost(before, after, at) == if at == Int(level) { 1 } else { 0 }
+    }
 }
 
 // Takes the entry that has waited longest, whatever its level, and counts it as delivered.

@@ -173,12 +173,17 @@ pub fn State.publish(edit self, logger: Str, level: Level, message: Message?) {
 spec fn was_given(before: Backlog, after: Backlog, level: Level, message: Message?) -> Bool {
   if message is some(whole) {
     backlog.was_offered(before, after, level, whole)
+      and backlog.lost_least_severe(before, after)
+      and backlog.lost_only_for_room(before, after, level, whole)
   } else {
     backlog.was_missed(before, after, level)
   }
 }
 
 pub fn State.has_news(self, id: WatcherId) -> Bool {
+  claim result
+    == (@backlogs[id].lanes.any(lane => not lane.is_empty()) or @backlogs[id].unreported.sum() > 0)
+
   (@backlogs.get(id) else no_such_watcher()).has_news()
 }
 
