@@ -40,6 +40,20 @@ pub type State {
   claim every id: WatcherId { @demand.wishes.has(id) == @backlogs.has(id) }
   claim every id, each in @backlogs { id < @next_id and each.capacity == @capacity }
   claim @backlogs.size <= max_watchers
+  claim every _, choices in @demand.wishes { choices.size <= max_choices }
+
+  // Services look again only when the version changes, so no wish may change without it.
+  claim every method {
+    @version > old @version or (@version == old @version and has_same_choices(old self, self))
+  }
+
+spec fn has_same_choices(before: State, after: State) -> Bool {
+  every id: WatcherId, name: Text { choice(after, id, name) == choice(before, id, name) }
+}
+
+spec fn choice(state: State, id: WatcherId, name: Str) -> Threshold? {
+  (try state.demand.wishes.get(id)).get(name)
+}
 
 // What a watcher is to be sent next, and its counts once it has been.
 pub data News { drops: PerLevel, entries: List<Waiting>, tally: Tally }
@@ -57,6 +71,8 @@ pub fn State.join(edit self) -> WatcherId? {
       and @demand.wishes[id].is_empty()
       and @backlogs[id].matched == 0
       and others_are_untouched(old self, self, id)
+  } else {
+    identical(self, old self)
   }
 
   if @backlogs.size >= max_watchers { return none }
@@ -98,6 +114,9 @@ pub fn State.choose(edit self, id: WatcherId, name: Str, threshold: Threshold?) 
     identical(self, old self) and @demand.wishes[id].size >= max_choices
   }
 
+  // Even at the limit, a watcher can always turn down or unset what it has chosen.
+  claim if threshold is none or (old @demand).wishes[id].has(name) { result }
+
   claim others_are_untouched(old self, self, id) and identical(@backlogs, old @backlogs)
 
   var choices = @choices(id)
@@ -138,6 +157,8 @@ pub fn State.levels_for(self, service: Str) -> Choices {
       inherited(result, name).allows(level) == demand.is_wanted(@demand.wishes, name, level)
     }
   }
+
+  claim every name, _ in result { descends_from(name, service) }
 
   @demand.for_service(service)
 }

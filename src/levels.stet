@@ -18,6 +18,17 @@ pub fn Threshold.word(self) -> Str {
 }
 
 pub fn Threshold.allows(self, level: Level) -> Bool {
+  // The other claims are stated in terms of this function, so this one names the levels.
+  claim result == match self {
+    :least(:trace) => true
+    :least(:debug) => level is not :trace
+    :least(:info) => level is :info | :warn | :error | :fatal
+    :least(:warn) => level is :warn | :error | :fatal
+    :least(:error) => level is :error | :fatal
+    :least(:fatal) => level is :fatal
+    :off => false
+  }
+
   self is :least(lowest) and Int(level) >= Int(lowest)
 }
 
