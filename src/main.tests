@@ -73,6 +73,31 @@ test "any other greeting closes the connection" with scenarios {
   })
 }
 
+test "a client without the right token learns nothing, and no token is logged" with scenarios {
+  with_server(() => {
+    since = checkpoint()
+    start_watcher("ann", ["watch shop info", "watch mail.private debug"])
+    _ = start_service("mail")
+    expect send("shop", "service shop {shop_token}\n") == "ok\nlevels shop=info\n"
+    expect send("stranger", "watcher ") == ""
+    _ = send("mail", "log debug mail.private secret\n")
+    expect receive("ann") == "log debug mail.private secret\n"
+
+    // Whatever follows a wrong token isn't carried out, even if the token is nearly right.
+    expect_last_reply("stranger", "{watcher_token}0\nwatch * trace\nstats\n", "error bad token\n")
+    expect_last_reply(
+      "forger",
+      "service mail {shop_token}\nlog fatal mail forged\n",
+      "error that token isn't for that name\n",
+    )
+    expect_last_reply("shop", "watch * trace\n", "error expected: log[+LINES] LEVEL LOGGER TEXT\n")
+    expect receive("ann") == "" and receive("mail") == ""
+    for text in [any_service_token, shop_token, watcher_token, "secret"] {
+      expect not since.was_logged(text)
+    }
+  })
+}
+
 test "a service is told whenever what's wanted of it changes, and only then" with scenarios {
   with_server(() => {
     start_watcher("ann", ["watch * warn"])

@@ -8,6 +8,10 @@ pub const max_depth = 16
 const part_bytes = ascii_set_where(c => c is 'a'..='z' | 'A'..='Z' | '0'..='9' | '_' | '-' | '$')
 
 pub fn parse(word: Str) -> Str? {
+  claim if result is some(name) {
+    name == if word == "*" { "" } else { word }
+  }
+
   // A name can be put in a line as it is, and can't pass for anything more than a name there.
   claim if result is some(name) {
     every byte in name.bytes { ' ' < byte <= '~' and byte != '=' }

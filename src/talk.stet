@@ -4,6 +4,7 @@ import tasks
 import server/auth_throttle
 import server/config
 import server/listener
+import ./hub { Hub }
 import ./name as names
 import ./service
 import ./watcher
@@ -31,6 +32,14 @@ table Refusal   | message: Str {
 }
 
 pub fn handle_connection(edit connection: listener.Connection, access: Access) {
+  // Only a client who has signed in reaches the shared state, and only a watcher is sent entries.
+  claim never uses Hub except [service.serve, watcher.serve]
+  claim never uses Hub.take_news except [watcher.serve]
+  claim before watcher.serve(_) { sign_in returned :watcher }
+  claim before service.serve(_, served) {
+    last sign_in returned client and client == :service(served)
+  }
+
   connection.mark_idle()
   greeting = connection.read_line(max_greeting_size).utf8_lossy()
   client = sign_in(connection.socket, greeting, access) catch refusal {
@@ -48,6 +57,17 @@ pub fn handle_connection(edit connection: listener.Connection, access: Access) {
 }
 
 fn sign_in(socket: net.Conn, greeting: Str, access: Access) -> Client {
+  // Each kind of client needs a token of its own kind, and a service's has to cover its name.
+  claim if succeeds {
+    any auth_throttle.verify_token_text(_, _, tokens) returned outcome {
+      outcome is :valid(holder) and match result {
+        :watcher => identical(tokens, access.watchers)
+        :service(signed_in) => identical(tokens, access.services)
+          and (holder == "*" or names.descends_from(signed_in, holder))
+      }
+    }
+  }
+
   match greeting.words().list() {
     ["watcher", token] => {
       _ = token_owner(socket, token, access.watchers)
