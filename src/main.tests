@@ -472,6 +472,57 @@ test "a watcher who reads its replies can ask for any number at once" with scena
   })
 }
 
+// Checks each `stats` line against the entries before it. Returns the text without those lines,
+// and how many there were.
+fn without_stats(text: Str) -> (Text, Int) {
+  var rest = "", count = 0
+  for line in text.lines() {
+    if line.starts_with("stats ") {
+      expect rest.count("log+1 ") == rest.count("\n| ")
+      expect field(line, "delivered") == rest.count("log+1 ")
+      expect field(line, "matched") == field(line, "delivered") + field(line, "waiting")
+      count += 1
+    } else {
+      rest.add("{line}\n")
+    }
+  }
+
+  (rest, count)
+}
+
+test "replies never split a stack trace, and counts hold, however reads and writes overlap"
+    with scenarios {
+  with_server(() => {
+    slow = start_watcher_behind(0)
+    frame = "x".repeat(30_000)
+    headers = List.filled_by(6, i => "log+1 {["debug", "error"][i % 2]} shop {i}\n")
+    var text = ""
+    simulate(only: [], () => {
+      (text, _, _) = tasks.all(
+        () => {
+          wait(each(0ms, 2s))
+          read_to_end(slow)
+        },
+        () => {
+          for header in headers { _ = write_bytes("shop", "{header}{frame}\n", 10ms) }
+
+          wait(1s)
+          send_sigterm()
+        },
+        () => {
+          for _ in 0..6 {
+            slow.add("stats\n")
+            wait(10ms)
+          }
+        },
+      )
+    })
+
+    entries = headers.map(header => "{header}| {frame}\n").join("")
+    expect without_stats(text) == ("ok\nok\n{entries}bye\n", 6)
+  })
+}
+
 test "a shutdown says goodbye, and doesn't wait for idle clients" with scenarios {
   with_server(() => {
     start_watcher("ann")
