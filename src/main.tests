@@ -273,6 +273,42 @@ test "a stack trace arrives in one piece, however it's interleaved with others" 
   })
 }
 
+test "a service hears of a change that came in the middle of its stack trace" with scenarios {
+  with_server(() => {
+    start_watcher("ann", ["watch shop info"])
+    start_watcher("bob")
+    _ = start_service("shop")
+    expect send("shop", "log+1 info shop boom\n") == ""
+    expect send("ann", "unwatch shop\n") == "ok\n"
+    expect send("bob", "watch shop debug\n") == "ok\n"
+    expect send("shop", "at a\n") == "levels shop=debug\n"
+
+    // It's matched when its last line arrives.
+    expect receive("ann") == ""
+    expect receive("bob") == "log+1 info shop boom\n| at a\n"
+  })
+}
+
+test "a service that never reads holds nobody up, and is dropped after a minute" with scenarios {
+  with_server(() => {
+    start_watcher("ann")
+    deaf = net.connect("127.0.0.1", scenarios.port)
+    deaf.add("service shop {shop_token}\n")
+    _ = start_service("mail")
+
+    // Each of these makes a longer `levels` line, and together they fill its socket.
+    for i in 0..40 {
+      expect send("ann", "watch shop.{"x".repeat(150)}{i} info\n") == "ok\n"
+    }
+
+    expect send("ann", "watch mail warn\n") == "ok\n"
+    expect receive("mail") == "levels mail=warn\n"
+    expect Net.peek(deaf) is :has_input
+    wait(70s)
+    expect Net.peek(deaf) is :broken
+  })
+}
+
 test "no line of a stack trace can act on a watcher's terminal" with scenarios {
   with_server(() => {
     start_watcher("ann", ["watch * info"])
@@ -452,6 +488,13 @@ test "a watcher whose reading shows only every 90 seconds stays connected" with 
   })
 }
 
+test "a watcher whose connection breaks during a write takes its wishes along" with scenarios {
+  with_server(() => {
+    net.reset(start_watcher_behind(30))
+    expect receive("shop") == "levels shop=off\n"
+  })
+}
+
 test "a watcher who asks and never reads is hung up on, and its wishes go" with scenarios {
   with_server(() => {
     slow = start_watcher_behind(30)
@@ -549,5 +592,16 @@ test "a shutdown first sends a watcher what was waiting for it" with scenarios {
     )
     expect text.count("log debug ") + dropped_in(text, "debug") == 500
     expect text.ends_with("x\nbye\n")
+  })
+}
+
+test "a shutdown waits only a few seconds for a watcher who isn't reading" with scenarios {
+  with_server(() => {
+    stuck = start_watcher_behind(30)
+    since = checkpoint()
+    send_sigterm()
+    expect since.exit_codes() == [0]
+    expect 3000 <= checkpoint().at - since.at <= 4000
+    Net.close(stuck)
   })
 }
