@@ -376,6 +376,19 @@ test "an entry of 256 KiB is delivered, and a larger one is dropped whole" with 
   })
 }
 
+test "the breaks between a stack trace's lines count toward its size" with scenarios {
+  with_server(() => {
+    start_watcher("ann", ["watch * info"])
+    _ = start_service("shop")
+    header = "log+4 warn shop "
+    rest = "x".repeat((256 << 10) - header.size - 4)
+    expect send("shop", "{header}\n\n\n\n{rest}\n") == ""
+    expect receive("ann") == "{header}\n| \n| \n| \n| {rest}\n"
+    expect send("shop", "{header}\n\n\n\n{rest}x\n").starts_with("error an entry over ")
+    expect receive("ann") == "dropped 1 warn=1\n"
+  })
+}
+
 test "an entry that's too large is counted by just the watchers who wanted it" with scenarios {
   with_server(() => {
     start_watcher("wants", ["watch mail.smtp warn"])
@@ -467,11 +480,27 @@ test "a watcher who leaves while it's behind takes its wishes along at once" wit
     if is_too_long { slow.add("a".repeat(2000)) } else { Net.shutdown(slow) }
     expect receive("shop") == "levels shop=off\n"
 
-    // It still gets the rest of the entry that it was in, and its replies.
+    // It still gets the rest of the entry that it was in, and its replies, even if it's slow.
+    wait(90s)
     text = read_to_end(slow)
     entries = large_entries("debug", text.count("log debug "))
     goodbye = if is_too_long { "error line too long\n" } else { "" }
     expect text == "ok\nok\n{entries}levels shop=debug\n{goodbye}"
+  })
+}
+
+test "stats that are asked for during a stuck write come after the losses that they count"
+    with scenarios {
+  with_server(() => {
+    slow = start_watcher_behind(500)
+    slow.add("stats\n")
+    wait(1s)
+    (_, text) = tasks.all(() => send_sigterm(), () => read_to_end(slow))
+    (before, after) = text.cut_text("stats ")
+    stats = (after else panic("no stats")).lines()[0]
+    expect field(stats, "dropped") == dropped_in(before, "debug") > 0
+    expect field(stats, "delivered") == before.count("log debug ")
+    expect text.count("log debug ") + dropped_in(text, "debug") == 500
   })
 }
 
@@ -512,6 +541,12 @@ test "a watcher who reads its replies can ask for any number at once" with scena
     start_watcher("ann")
     expect send("ann", "stats\n".repeat(10_000))
       == "stats matched=0 delivered=0 waiting=0 dropped=0\n".repeat(10_000)
+
+    // A dozen of these replies fill the outbox, so the commands have to wait for room.
+    names = List.filled_by(100, i => "{i.zero_pad(2)}{"x".repeat(190)}")
+    _ = send("ann", names.map(name => "watch {name} info\n").join(""))
+    expect send("ann", "levels\n".repeat(50))
+      == "levels {names.map(name => "{name}=info").join(" ")}\n".repeat(50)
   })
 }
 

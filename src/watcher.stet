@@ -43,9 +43,10 @@ pub fn serve(edit connection: listener.Connection) fails listener.EndReason {
 
   seat = Seat { id: Hub.join() else fail :full }
   connection.write_timeout = write_timeout
-  connection.send("ok\n")
-  connection.flush()
-  with Replies = replies.new(hub.news_for(seat.id)) { follow(edit connection, seat) }
+  with Replies = replies.new(hub.news_for(seat.id)) {
+    Replies.add("ok\n")
+    follow(edit connection, seat)
+  }
 }
 
 // Reading and writing are separate tasks, so that a watcher who is behind can still turn a flood
