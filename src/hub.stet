@@ -137,6 +137,8 @@ spec fn others_are_untouched(before: State, after: State, id: WatcherId) -> Bool
 }
 
 fn State.announce_demand(edit self) {
+  claim @version == old @version + 1
+
   @version += 1
   demand_changed.wake_all()
 }
