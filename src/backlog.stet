@@ -221,6 +221,7 @@ pub fn Backlog.deliver_batch(edit self, enough: Size) -> List<Waiting> {
 
   var batch = List<Waiting>(), size = 0
   while size < enough {
+    // Each entry that's taken is the oldest one left, so the batch stays the front of the queue.
     invariant were_taken(old self, self, batch)
     invariant size == bytes_in(batch)
 
