@@ -26,7 +26,6 @@
 - Bytes that aren't UTF-8, and characters that a terminal would act on (but not tabs), reach watchers as U+FFFD.
 - An entry that its service never finishes is neither delivered nor counted. A service hears of new levels only between entries.
 - A client may be silent for good between messages, but only for a minute within one, or before its first.
-- A watcher's command takes effect when it arrives, however far behind the watcher is. The reply comes after what was already on its way.
-- A watcher who closes its sending side has left. A watcher's line of over 1024 bytes ends its connection, and so does a command that finds 256 KiB of replies unsent for a second. Its wishes go at once, and it's still sent its replies and the entries that count as delivered.
+- A watcher who closes its sending side has left. A watcher's line of over 1024 bytes ends its connection, and so does a command that finds 256 KiB of replies unsent for a second (`error too many unread replies`). In each case its wishes go at once, and it's still sent its replies and the entries that count as delivered.
 - A watcher whose connection breaks, or who is disconnected for not reading, may have part of an entry. The last line then lacks its LF, or there are fewer lines than `log+N` said.
 - At a shutdown, a watcher has about three seconds to read what was waiting for it.
