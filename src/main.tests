@@ -289,6 +289,16 @@ test "a service hears of a change that came in the middle of its stack trace" wi
   })
 }
 
+test "a service that pauses within a stack trace hears that its watcher has gone" with scenarios {
+  with_server(() => {
+    start_watcher("ann", ["watch shop debug"])
+    _ = start_service("shop")
+    expect send("shop", "log+2 error shop boom\nat a\n") == ""
+    close("ann")
+    expect receive("shop") == "levels shop=off\n"
+  })
+}
+
 test "a service that never reads holds nobody up, and is dropped after a minute" with scenarios {
   with_server(() => {
     start_watcher("ann")

@@ -1,6 +1,7 @@
 #!/usr/bin/env python3
 """Runs the built hub, for what a simulation can't show: real sockets, floods and memory."""
 import contextlib
+import fcntl
 import os
 import socket
 import subprocess
@@ -11,6 +12,7 @@ PORT = int(os.environ["PORT"])
 SERVICE_TOKEN = "service-0123456789abcdef"
 WATCHER_TOKEN = "watcher-0123456789abcdef"
 TRACE = [b"\tat frame %d\n" % i for i in range(20)]
+SIOCOUTQNSD = 0x894B  # Asks Linux how many bytes a socket has yet to send.
 
 
 class Client:
@@ -135,6 +137,31 @@ def a_watcher_can_turn_a_flood_off(_hub):
         sender.join()
 
 
+def a_service_that_exits_loses_no_entries(_hub):
+    ann, bob = watcher("watch shop info"), watcher()
+    ann.socket.settimeout(10)
+    noise = (b"log trace shop ".ljust(100, b"x") + b"\n") * 200_000
+    for number in range(10):
+        shop = service("shop")
+        shop.socket.sendall(noise + b"log fatal shop last words\n")
+        while any(fcntl.ioctl(shop.socket, SIOCOUTQNSD, bytes(4))):
+            pass
+        shop.close()
+
+        # The hub is still reading, and now has levels to write to a connection that's gone.
+        for level in ["debug", "info"] * 5:
+            assert bob.ask(f"watch shop.n{number} {level}") == b"ok\n"
+        assert ann.lines.readline() == b"log fatal shop last words\n"
+
+    # Each of these may be gone before it's even welcomed.
+    for _ in range(2_000):
+        with socket.create_connection(("127.0.0.1", PORT)) as job:
+            job.setsockopt(socket.IPPROTO_TCP, socket.TCP_NODELAY, 1)
+            job.sendall(f"service shop {SERVICE_TOKEN}\n".encode())
+            job.sendall(b"log info shop done\n")
+        assert ann.lines.readline() == b"log info shop done\n"
+
+
 def watcher_behind():
     """Returns a watcher whose socket is full, and the service that flooded it."""
     slow, shop = watcher("watch shop debug"), service("shop")
@@ -198,6 +225,7 @@ def the_most_watchers_set_the_most_loggers(_hub):
 checks = [
     (a_flood_costs_a_slow_watcher_only_debug_entries, "256M"),
     (a_watcher_can_turn_a_flood_off, "256M"),
+    (a_service_that_exits_loses_no_entries, "256M"),
     (a_watcher_who_reads_nothing_can_turn_a_flood_off, "256M"),
     (a_shutdown_finishes_a_stuck_write, "256M"),
     (stalled_watchers_cannot_fill_the_memory, "128M"),
