@@ -319,6 +319,57 @@ test "a service that never reads holds nobody up, and is dropped after a minute"
   })
 }
 
+// Returns what has arrived on a plain socket, once the hub has had a moment to act.
+fn read_arrived(socket: net.Conn) -> Text {
+  var bytes = List<u8>()
+  while tasks.limit_waits(10ms, () => Net.read(socket, edit bytes, 1 << 16)) is :ok(_) {}
+  bytes.utf8_lossy()
+}
+
+// Has the hub write more `levels` lines to shop than its socket can hold.
+fn fill_socket_of_shop() {
+  start_watcher("filler")
+  for i in 0..40 { _ = send("filler", "watch shop.{"x".repeat(150)}{i} trace\n") }
+}
+
+type PieceSize = Int where 1 <= it <= 40
+type Turn = service_sends(PieceSize) | watcher_changes_level
+type Turns = List<Turn> where it.size <= 20
+
+test "entries and levels never wait for each other" (turns: Turns, is_reading: Bool)
+    with scenarios {
+  with_server(() => {
+    ann = net.connect("127.0.0.1", scenarios.port)
+    shop = net.connect("127.0.0.1", scenarios.port)
+    ann.add("watcher {watcher_token}\nwatch shop info\n")
+    expect read_arrived(ann) == "ok\nok\n"
+    shop.add("service shop {shop_token}\n")
+    expect read_arrived(shop) == "ok\nlevels shop=info\n"
+    if not is_reading { fill_socket_of_shop() }
+
+    entry = "log+2 warn shop a\nat first\nat second\n"
+    stream = entry.repeat(30)
+    var sent = 0, level: Text = "info"
+    for turn in turns {
+      match turn {
+        :service_sends(size) => {
+          shop.add(stream[sent..sent + size])
+          finished = (sent + size) / entry.size - sent / entry.size
+          sent += size
+          expect read_arrived(ann)
+            == "log+2 warn shop a\n| at first\n| at second\n".repeat(finished)
+        }
+        :watcher_changes_level => {
+          level = if level == "info" { "debug" } else { "info" }
+          ann.add("watch shop {level}\n")
+          expect read_arrived(ann) == "ok\n"
+          if is_reading { expect read_arrived(shop) == "levels shop={level}\n" }
+        }
+      }
+    }
+  })
+}
+
 test "no line of a stack trace can act on a watcher's terminal" with scenarios {
   with_server(() => {
     start_watcher("ann", ["watch * info"])
