@@ -24,7 +24,7 @@
 - A large entry that finds the backlog nearly full of more severe ones pushes out everything less severe, and the older ones of its own level, before it's dropped itself.
 - A `dropped` line counts the losses since the last one. It comes ahead of the waiting entries, so it doesn't mark where the gaps are.
 - Bytes that aren't UTF-8, and characters that a terminal would act on (but not tabs), reach watchers as U+FFFD.
-- An entry that its service never finishes is neither delivered nor counted. A service hears of new levels only between entries.
+- An entry that its service never finishes is neither delivered nor counted. Whole entries that have reached the hub are published even if their service has gone since.
 - A client may be silent for good between messages, but only for a minute within one, or before its first.
 - A watcher who closes its sending side has left. A watcher's line of over 1024 bytes ends its connection, and so does a command that finds 256 KiB of replies unsent for a second (`error too many unread replies`). In each case its wishes go at once, and it's still sent its replies and the entries that count as delivered.
 - A watcher whose connection breaks, or who is disconnected for not reading, may have part of an entry. The last line then lacks its LF, or there are fewer lines than `log+N` said.

@@ -281,7 +281,8 @@ test "a service hears of a change that came in the middle of its stack trace" wi
     expect send("shop", "log+1 info shop boom\n") == ""
     expect send("ann", "unwatch shop\n") == "ok\n"
     expect send("bob", "watch shop debug\n") == "ok\n"
-    expect send("shop", "at a\n") == "levels shop=debug\n"
+    expect receive("shop") == "levels shop=off\nlevels shop=debug\n"
+    expect send("shop", "at a\n") == ""
 
     // It's matched when its last line arrives.
     expect receive("ann") == ""
@@ -329,7 +330,9 @@ fn read_arrived(socket: net.Conn) -> Text {
 // Has the hub write more `levels` lines to shop than its socket can hold.
 fn fill_socket_of_shop() {
   start_watcher("filler")
-  for i in 0..40 { _ = send("filler", "watch shop.{"x".repeat(150)}{i} trace\n") }
+  for i in 0..40 {
+    _ = send("filler", "watch shop.{"x".repeat(150)}{i} trace\n")
+  }
 }
 
 type PieceSize = Int where 1 <= it <= 40
@@ -367,6 +370,26 @@ test "entries and levels never wait for each other" (turns: Turns, is_reading: B
         }
       }
     }
+  })
+}
+
+test "a service that ends during a stuck write gets whole lines, and then its goodbye"
+    with scenarios {
+  with_server(() => {
+    shop = net.connect("127.0.0.1", scenarios.port)
+    shop.add("service shop {shop_token}\n")
+    fill_socket_of_shop()
+    is_shutdown = each(false, true)
+    (_, text) = tasks.all(
+      () => if is_shutdown { send_sigterm() } else { shop.add("log info shop.\n") },
+      () => {
+        wait(2s)
+        read_to_end(shop)
+      },
+    )
+    expect text.ends_with(
+      if is_shutdown { "=trace\nbye\n" } else { "=trace\nerror bad logger name\n" }
+    )
   })
 }
 

@@ -1,5 +1,5 @@
-// The replies that one watcher has yet to be sent. They pass from the task that reads its commands
-// to the one that writes to it.
+// The replies that one client has yet to be sent. They pass from the task that reads from it to the
+// one that writes to it.
 must only panic explicitly
 
 import tasks

@@ -1,33 +1,82 @@
 // A service's connection.
+import net
+import tasks
 import server/listener
+import ./ending
 import ./entry
 import ./hub { Hub }
 import ./levels
 import ./name { descends_from }
+import ./replies { Replies }
 
+const write_timeout = 1m
+
+// Reading and writing are separate tasks, so that new levels don't wait for the end of an entry,
+// and a write that's stuck, or that fails, costs none of the entries that have arrived.
 pub fn serve(edit connection: listener.Connection, service: Str) fails listener.EndReason {
-  connection.send("ok\n")
-  var told = "", seen_version: Int? = none
-  loop {
-    if seen_version != Hub.demand_version() {
-      // The version is read before anything waits, so a change during the send isn't missed.
-      seen_version = Hub.demand_version()
-      wanted = levels.to_line(Hub.levels_for(service))
-      if wanted != told { connection.send(wanted) }
-      told = wanted
-    }
+  socket = connection.socket
+  with Replies = replies.new(hub.demand_changed) {
+    Replies.add("ok\n")
+    (reason, unsent) = tasks.race(
+      () => read_entries(edit connection, service) catch reason { some(reason) },
+      () => write_levels(socket, service),
+    )
 
-    connection.mark_idle()
-    receive_entry(edit connection, service, seen_version) catch entry.Mistake(mistake) {
-      // There's no telling where the next entry begins, so the connection ends.
-      return connection.send("error {mistake.message}\n")
-    }
+    if reason is :aborted { fail :aborted }
+    var last = unsent else fail :aborted
+    last.extend(Replies.take_all())
+    ending.finish(edit connection, last, reason)
   }
 }
 
-// Reads one entry and publishes it, unless the demand changes before its first line has arrived.
-// Nothing is published until the last line is here, so no watcher can get part of an entry.
-fn receive_entry(edit connection: listener.Connection, service: Str, seen_version: Int?) {
+// Writes replies and levels until it's canceled, and then returns the rest of the write that it was
+// in. Returns none if the connection broke, or the service stopped reading.
+fn write_levels(socket: net.Conn, service: Str) -> List<u8>? {
+  var told = "", seen_version: Int? = none
+  while hub.demand_changed.wait_until(forever, () => has_output(seen_version)) {
+    // The version is read before anything waits, so a change during the write isn't missed.
+    seen_version = Hub.demand_version()
+    wanted = levels.to_line(Hub.levels_for(service))
+    var text = Replies.take_all()
+    if wanted != told { text.add(wanted) }
+    told = wanted
+    if text.is_empty() { continue }
+
+    (outcome, sent) = net.write_counted(socket, text, write_timeout)
+    if tasks.is_canceled() { return copy text.bytes[sent..] }
+    if outcome is :timed_out { return none }
+    if outcome is not :sent {
+      // The service has gone, but its last entries may be unread, so this waits for the reader.
+      _ = tasks.sleep(forever)
+      return none
+    }
+  }
+
+  some([])
+}
+
+fn has_output(seen_version: Int?) -> Bool {
+  Replies.size() > 0 or seen_version != Hub.demand_version()
+}
+
+// Publishes each entry as it arrives. It returns at a line that isn't one, since there's no telling
+// where the next begins.
+fn read_entries(edit connection: listener.Connection, service: Str) -> listener.EndReason? {
+  loop {
+    connection.mark_idle()
+    receive_entry(edit connection, service) catch entry.Mistake(mistake) {
+      Replies.add("error {mistake.message}\n")
+      return none
+    }
+
+    // Watchers get a turn after each entry, or a burst would overflow even a fast one's backlog.
+    _ = tasks.sleep(0s)
+  }
+}
+
+// Reads one entry and publishes it. Nothing is published until the last line is here, so no watcher
+// can get part of an entry.
+fn receive_entry(edit connection: listener.Connection, service: Str) {
   // Whatever its size, an entry is published once at most, as the logger and level that it gave.
   claim Hub.publish.calls.size <= 1
   claim before Hub.publish(logger, level, _) {
@@ -37,17 +86,12 @@ fn receive_entry(edit connection: listener.Connection, service: Str, seen_versio
       and descends_from(logger, service)
   }
 
-  arrived = connection.read_line_or(
-    entry.max_size,
-    hub.demand_changed,
-    () => seen_version != Hub.demand_version(),
-  ) catch :too_long {
+  first = connection.read_line(entry.max_size) catch :too_long {
     start = copy connection.buffered().first_items(entry.max_size)
     header = entry.parse_header(start, service)
     return drop_entry(edit connection, header, unread_lines: header.more_lines + 1)
   }
 
-  first = arrived else return
   header = entry.parse_header(first, service)
   var message = entry.first_line(header), size = first.size
   for done in 0..header.more_lines {
@@ -75,5 +119,5 @@ fn drop_entry(edit connection: listener.Connection, header: entry.Header, unread
 
   for _ in 0..unread_lines { connection.skip_line() }
   Hub.publish(header.logger, header.level, none)
-  connection.send("error an entry over {entry.max_size} bytes was dropped\n")
+  Replies.add("error an entry over {entry.max_size} bytes was dropped\n")
 }

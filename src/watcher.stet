@@ -5,6 +5,7 @@ import server/config
 import server/listener
 import ./backlog { PerLevel, Tally }
 import ./demand { WatcherId }
+import ./ending
 import ./hub { Hub, News }
 import ./levels { Level, Threshold }
 import ./name as names
@@ -21,8 +22,6 @@ const max_unsent_replies = 256 << 10
 // TCP shows a reader's progress only in steps, of about 128 KB on Linux. At 2 KB/s, each takes just
 // over a minute, and until it comes, that watcher looks like one who has stopped.
 const write_timeout = 2m
-
-const shutdown_grace = 3s
 
 // However the connection ends, even in a panic, the services stop sending for this watcher.
 unique type Seat { id: WatcherId } cleanup Hub.leave(id)
@@ -63,22 +62,13 @@ fn follow(edit connection: listener.Connection, seat: Seat) fails listener.EndRe
   if reason is :aborted { fail :aborted }
   var last = unsent else fail :aborted
   last.extend(Replies.take_all())
+
+  // At a shutdown, what's still waiting goes out now, ahead of the goodbye.
   if reason is :draining {
-    // The hub is shutting down, so what's still waiting goes out now, ahead of the goodbye. The
-    // listener has canceled this task, since to it, a watcher who is between commands is idle.
     last.extend(news_text(Hub.take_news(seat.id, hub.backlog_capacity)))
-    tasks.uncanceled(shutdown_grace, () => send_now(edit connection, last))
-  } else {
-    send_now(edit connection, last)
   }
 
-  if reason is some(ended) { fail ended }
-}
-
-fn send_now(edit connection: listener.Connection, bytes: [u8]) fails listener.EndReason {
-  connection.send(bytes)
-  connection.flush()
-  connection.mark_idle()
+  ending.finish(edit connection, last, reason)
 }
 
 // Carries out each command as it arrives. It returns if the watcher leaves too many replies unread.
