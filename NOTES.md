@@ -6,7 +6,7 @@
 - **When is an entry "delivered"?** When the hub takes it to write to the watcher's connection. Watchers don't acknowledge entries.
 - **What about a stack trace that's over the size limit?** It isn't cut short. It's dropped whatever its level, and the watchers who wanted it are told, as is the service.
 - **Who may connect?** The spec doesn't say. Logs are private and debug output is costly, so both services and watchers need a token.
-- **How long may a watcher go without reading?** Two minutes. The hub can't tell a watcher who has stopped from one who is partway through one of TCP's steps (see README.md). A longer limit would keep slower readers, but a stuck or vanished watcher would keep debug output on for that long.
+- **How long may a watcher go without reading, or without answering?** Two minutes. The hub can't tell a watcher who has stopped from one who is partway through one of TCP's steps (see README.md), or one who has vanished from one whose network will come back. A longer limit would keep those, but a stuck or vanished watcher would keep debug output on for that long.
 
 ## Rules that must always hold
 1. A service is asked for exactly the detail that some connected watcher wants: no less, no more, and nothing for a watcher who has gone.

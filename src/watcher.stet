@@ -1,5 +1,6 @@
 // A watcher's connection.
 import net
+import sockets
 import tasks
 import server/config
 import server/listener
@@ -35,6 +36,11 @@ table Mistake     | message: Str {
 }
 
 pub fn serve(edit connection: listener.Connection) fails listener.EndReason {
+  // No watcher can ask for anything until TCP has been told how long to wait for it.
+  claim before follow(_, _) {
+    sockets.Sockets.set_option(what: :user_timeout, value: :time(2m)) called
+  }
+
   // Every backlog could fill at once, and with its queues' spare room, take twice its capacity.
   if not config.has_memory_for_growth((Hub.watcher_count() + 1) * 2 * hub.backlog_capacity) {
     fail :full
@@ -42,9 +48,26 @@ pub fn serve(edit connection: listener.Connection) fails listener.EndReason {
 
   seat = Seat { id: Hub.join() else fail :full }
   connection.write_timeout = write_timeout
+  limit_silence(connection.socket)
   with Replies = replies.new(hub.news_for(seat.id)) {
     Replies.add("ok\n")
     follow(edit connection, seat)
+  }
+}
+
+// Has TCP give up on a watcher who has vanished. A write only times out once the buffers are full,
+// and a trickle of entries may never fill them. Left to itself, TCP would try for 15 minutes.
+fn limit_silence(socket: net.Conn) {
+  set_time(socket, :user_timeout, write_timeout)
+
+  // With nothing to send, it takes a probe to find out.
+  set_time(socket, :keepalive_idle, write_timeout / 2)
+  set_time(socket, :keepalive_interval, 10s)
+}
+
+fn set_time(socket: net.Conn, option: sockets.SocketOption, time: Duration) {
+  if sockets.Sockets.set_option(socket, option, :time(time)) is :failed(why) {
+    Log.line("couldn't set {option} on a watcher's connection: {why}")
   }
 }
 
