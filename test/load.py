@@ -214,6 +214,36 @@ def stalled_watchers_cannot_fill_the_memory(_hub):
         assert delivered["info"] + dropped["info"] == 60
 
 
+def take_every_seat():
+    watchers = []
+    while (client := Client(f"watcher {WATCHER_TOKEN}")).welcome == b"ok\n":
+        watchers.append(client)
+    assert client.welcome == b"error the hub is full\n"
+    return watchers
+
+
+def fill_backlogs(watchers, logger):
+    for client in watchers:
+        assert client.ask(f"watch {logger} info") == b"ok\n"
+    send_all(service(logger), (f"log info {logger} ".encode().ljust(10_000, b"x") + b"\n") * 500)
+
+
+def leave(watchers):
+    """Returns once the hub has closed their connections too."""
+    for client in watchers:
+        client.socket.shutdown(socket.SHUT_WR)
+        client.lines.read()
+        client.close()
+
+
+def a_watcher_can_come_back_while_the_others_are_behind(_hub):
+    ann, *others = take_every_seat()
+    for number, client in enumerate(others):
+        fill_backlogs([client], f"shop.w{number}")
+    leave([ann])
+    watcher()
+
+
 def the_most_watchers_set_the_most_loggers(_hub):
     watchers = [watcher(*(f"watch shop.w{i}.n{j} debug" for j in range(100))) for i in range(100)]
     shop = service("shop")
@@ -229,6 +259,7 @@ checks = [
     (a_watcher_who_reads_nothing_can_turn_a_flood_off, "256M"),
     (a_shutdown_finishes_a_stuck_write, "256M"),
     (stalled_watchers_cannot_fill_the_memory, "128M"),
+    (a_watcher_can_come_back_while_the_others_are_behind, "128M"),
     (the_most_watchers_set_the_most_loggers, "2G"),
 ]
 
