@@ -244,6 +244,20 @@ def a_watcher_can_come_back_while_the_others_are_behind(_hub):
     watcher()
 
 
+def the_number_of_seats_never_changes(_hub):
+    """Backlogs that hold the same entries share their memory, but may stop at any time."""
+    leave(everyone := take_every_seat())
+    seats = len(everyone)
+    for count in [1, seats // 2, seats]:
+        for is_shared in [True, False]:
+            behind = [watcher() for _ in range(count)]
+            for number, group in enumerate([behind] if is_shared else [[each] for each in behind]):
+                fill_backlogs(group, f"shop.w{number}")
+            everyone = behind + take_every_seat()
+            assert len(everyone) == seats, f"{len(everyone)} seats of {seats}, with {count} behind"
+            leave(everyone)
+
+
 def the_most_watchers_set_the_most_loggers(_hub):
     watchers = [watcher(*(f"watch shop.w{i}.n{j} debug" for j in range(100))) for i in range(100)]
     shop = service("shop")
@@ -260,6 +274,7 @@ checks = [
     (a_shutdown_finishes_a_stuck_write, "256M"),
     (stalled_watchers_cannot_fill_the_memory, "128M"),
     (a_watcher_can_come_back_while_the_others_are_behind, "128M"),
+    (the_number_of_seats_never_changes, "128M"),
     (the_most_watchers_set_the_most_loggers, "2G"),
 ]
 
