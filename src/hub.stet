@@ -12,6 +12,9 @@ pub const max_watchers = 100
 pub const max_choices = 100
 pub const backlog_capacity = 4 << 20
 
+// How many watchers the hub can take.
+pub type SeatCount = Int where 0 <= it <= max_watchers
+
 pub const demand_changed = tasks.Notify.new()
 const news_arrived = tasks.Notify.new()
 
@@ -26,10 +29,10 @@ pub shared port Hub = State {
   publish,
   has_news,
   take_news,
-  watcher_count,
 }
 
 pub type State {
+  seats: SeatCount,
   capacity: Capacity,  // of each backlog
   backlogs: Map<WatcherId, Backlog> = Map(),
   demand: Demand = Demand(),
@@ -39,7 +42,7 @@ pub type State {
   // Only the watchers who are here have a say in what services send.
   claim every id: WatcherId { @demand.wishes.has(id) == @backlogs.has(id) }
   claim every id, each in @backlogs { id < @next_id and each.capacity == @capacity }
-  claim @backlogs.size <= max_watchers
+  claim @backlogs.size <= @seats
   claim every _, choices in @demand.wishes { choices.size <= max_choices }
 
   // Services look again only when the version changes, so no wish may change without it.
@@ -58,14 +61,14 @@ spec fn choice(state: State, id: WatcherId, name: Str) -> Threshold? {
 // What a watcher is to be sent next, and its counts once it has been.
 pub data News { drops: PerLevel, entries: List<Waiting>, tally: Tally }
 
-pub fn new(capacity: Capacity) -> State { State { capacity } }
+pub fn new(seats: SeatCount, capacity: Capacity) -> State { State { seats, capacity } }
 
 // This is woken when the watcher has news.
 pub fn news_for(id: WatcherId) -> tasks.Notify { news_arrived.derive(id) }
 
 // Returns none if the hub has all the watchers that it can take.
 pub fn State.join(edit self) -> WatcherId? {
-  claim (result is none) == (old @backlogs.size == max_watchers)
+  claim (result is none) == (old @backlogs.size == @seats)
   claim if result is some(id) {
     not (old @backlogs).has(id)
       and @demand.wishes[id].is_empty()
@@ -75,7 +78,7 @@ pub fn State.join(edit self) -> WatcherId? {
     identical(self, old self)
   }
 
-  if @backlogs.size >= max_watchers { return none }
+  if @backlogs.size >= @seats { return none }
   id = @next_id
   @next_id += 1
   @backlogs[id] = Backlog(@capacity)
@@ -148,8 +151,6 @@ pub fn State.choices(self, id: WatcherId) -> Choices {
 }
 
 fn no_such_watcher() -> never { panic("a watcher acts only between joining and leaving") }
-
-pub fn State.watcher_count(self) -> Int { @backlogs.size }
 
 pub fn State.demand_version(self) -> Int { @version }
 

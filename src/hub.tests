@@ -122,7 +122,7 @@ fn take_step(edit state: State, edit watchers: List<ModelWatcher>, step: Step, n
 }
 
 test "the hub agrees with a plain model" (steps: List<Step>) {
-  var state = new(model_capacity), watchers = List<ModelWatcher>()
+  var state = new(3, model_capacity), watchers = List<ModelWatcher>()
   for _ in 0..3 { watchers.push(connect(edit state)) }
 
   // One watcher starts out wanting a lot, so that short runs fill a backlog too.

@@ -21,7 +21,7 @@ fn main() {
     watchers: config.tokens_from_env("WATCHER_TOKENS"),
   }
 
-  with Hub = hub.new(hub.backlog_capacity) {
+  with Hub = hub.new(seats_that_fit(), hub.backlog_capacity) {
     has_listened = listener.serve(
       address.host,
       address.port,
@@ -32,4 +32,14 @@ fn main() {
     )
     if not has_listened { tasks.quit(1) }
   }
+}
+
+// Every backlog could fill at once, and with its queues' spare room, take twice its capacity. This
+// has to be asked while there are none, or what they hold would count twice.
+fn seats_that_fit() -> hub.SeatCount {
+  for seats in reverse 1..=hub.max_watchers {
+    if config.has_memory_for_growth(seats * 2 * hub.backlog_capacity) { return seats }
+  }
+
+  0
 }

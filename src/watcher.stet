@@ -2,7 +2,6 @@
 import net
 import sockets
 import tasks
-import server/config
 import server/listener
 import ./backlog { PerLevel, Tally }
 import ./demand { WatcherId }
@@ -39,11 +38,6 @@ pub fn serve(edit connection: listener.Connection) fails listener.EndReason {
   // No watcher can ask for anything until TCP has been told how long to wait for it.
   claim before follow(_, _) {
     sockets.Sockets.set_option(what: :user_timeout, value: :time(2m)) called
-  }
-
-  // Every backlog could fill at once, and with its queues' spare room, take twice its capacity.
-  if not config.has_memory_for_growth((Hub.watcher_count() + 1) * 2 * hub.backlog_capacity) {
-    fail :full
   }
 
   seat = Seat { id: Hub.join() else fail :full }
