@@ -80,7 +80,8 @@ spec fn offered(before: Backlog, level: Level, message: Message, at: Int) -> [Wa
   items(before.lanes[at]) + new
 }
 
-// Whether the last entry that this lane lost wouldn't have fitted beside those that are left.
+// Whether this is the most severe lane to have lost an entry, and the last one that it lost
+// wouldn't have fitted beside those that are left.
 spec fn had_no_room(
   before: Backlog,
   after: Backlog,
@@ -90,6 +91,7 @@ spec fn had_no_room(
 ) -> Bool {
   offered(before, level, message, at).get(lost(before, after, at) - 1) is some(entry)
     and after.used + cost(entry.message) > after.capacity
+    and every high in at + 1..6 { lost(before, after, high) == 0 }
 }
 
 // Whether nothing was lost while there was room, and the dropping stopped once the rest fitted.
