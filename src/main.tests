@@ -714,6 +714,23 @@ test "a shutdown first sends a watcher what was waiting for it" with scenarios {
   })
 }
 
+test "a shutdown sends what was waiting to a watcher who has typed half a command" with scenarios {
+  with_server(() => {
+    // With input still to be handled, the listener holds a short write back until it's flushed.
+    slow = start_watcher_behind(8)
+    slow.add("sta")
+    wait(1s)
+    (_, text) = tasks.all(
+      () => send_sigterm(),
+      () => {
+        wait(each(1s, 4s))
+        read_to_end(slow)
+      },
+    )
+    expect text == "ok\nok\n{large_entries("debug", 8)}bye\n"
+  })
+}
+
 test "a shutdown waits only a few seconds for a watcher who isn't reading" with scenarios {
   with_server(() => {
     stuck = start_watcher_behind(30)
