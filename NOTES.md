@@ -3,8 +3,10 @@
 ## Open questions about the spec
 - **Is there one tree of logger names, or one for each service?** One. A service signs in at a name in it, such as `shop`, and logs at or below that name.
 - **Which goes first among entries of one level?** The oldest, since a live tail is about what's happening now.
+- **Should an entry that can't fit push others out?** It does. A large entry that finds the backlog nearly full of more severe ones pushes out everything less severe, and the older ones of its own level, before it's dropped itself, and that leaves room that they could have used (see rule 3). Dropping it alone would keep more, but it would go ahead of less severe entries.
 - **When is an entry "delivered"?** When the hub takes it to write to the watcher's connection. Watchers don't acknowledge entries.
 - **What about a stack trace that's over the size limit?** It isn't cut short. It's dropped whatever its level, and the watchers who wanted it are told, as is the service.
+- **What if a service miscounts a stack trace's lines?** The hub trusts the N of `log+N`. If it's too high, the next entries are taken for lines of that trace, and nobody is told. A limit on N would catch a wild count, but would hang up on a service whose trace really is that long.
 - **Who may connect?** The spec doesn't say. Logs are private and debug output is costly, so both services and watchers need a token.
 - **How long may a watcher go without reading, or without answering?** Two minutes. The hub can't tell a watcher who has stopped from one who is partway through one of TCP's steps (see README.md), or one who has vanished from one whose network will come back. A longer limit would keep those, but a stuck or vanished watcher would keep debug output on for that long.
 
@@ -21,7 +23,6 @@
 - An entry that nobody wants is ignored without an error, since a service's levels can be a moment out of date.
 - Several services can sign in under one name. They're told the same levels, and watchers can't tell their entries apart.
 - An entry counts against a backlog as the bytes that the watcher would be sent, plus 128.
-- A large entry that finds the backlog nearly full of more severe ones pushes out everything less severe, and the older ones of its own level, before it's dropped itself.
 - A `dropped` line counts the losses since the last one. It comes ahead of the waiting entries, so it doesn't mark where the gaps are.
 - Bytes that aren't UTF-8, and characters that a terminal would act on (but not tabs), reach watchers as U+FFFD.
 - An entry that its service never finishes is neither delivered nor counted. Whole entries that have reached the hub are published even if their service has gone since.
