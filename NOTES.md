@@ -1,24 +1,22 @@
 # Notes
 
 ## Open questions about the spec
-- **Is there one tree of logger names, or one for each service?** One. A service signs in at a name in it, such as `shop`, and logs at or below that name.
-- **Which goes first among entries of one level?** The oldest, since a live tail is about what's happening now.
-- **Should an entry that can't fit push others out?** It does. A large entry that finds the backlog nearly full of more severe ones pushes out everything less severe, and the older ones of its own level, before it's dropped itself, and that leaves room that they could have used (see rule 3). Dropping it alone would keep more, but it would go ahead of less severe entries.
-- **When is an entry "delivered"?** When the hub takes it to write to the watcher's connection. Watchers don't acknowledge entries.
-- **What about a stack trace that's over the size limit?** It isn't cut short. It's dropped whatever its level, and the watchers who wanted it are told, as is the service.
 - **What if a service miscounts a stack trace's lines?** The hub trusts the N of `log+N`. If it's too high, the next entries are taken for lines of that trace, and nobody is told. A limit on N would catch a wild count, but would hang up on a service whose trace really is that long.
-- **Who may connect?** The spec doesn't say. Logs are private and debug output is costly, so both services and watchers need a token.
-- **How long may a watcher go without reading, or without answering?** Two minutes. The hub can't tell a watcher who has stopped from one who is partway through one of TCP's steps (see README.md), or one who has vanished from one whose network will come back. A longer limit would keep those, but a stuck or vanished watcher would keep debug output on for that long.
 
 ## Rules that must always hold
 1. A service is asked for exactly the detail that some connected watcher wants: no less, no more, and nothing for a watcher who has gone.
 2. I get the entries that I asked for and no others, in the order that they reached the hub. A logger for which I chose nothing follows its parent.
-3. If I fall behind, I never lose an entry while a less severe one is kept for me, and I lose nothing while there's room. The one exception is an entry over the size limit.
+3. If I fall behind, I never lose an entry while a less severe one is kept for me. I lose nothing until a new entry doesn't fit, and then the least severe go first, until the rest fit. The new entry takes its turn with them, so a large one can push others out and then be dropped itself. The one exception is an entry over the limit on size or on lines.
 4. A stack trace reaches me whole or not at all.
 5. My delivered, waiting and dropped entries add up to those that matched, and I'm told of each dropped one once.
 6. A slow watcher holds up no service and no other watcher, and can't fill the hub's memory.
 
 ## Other rules
+- There's one tree of logger names. A service signs in at a name in it, such as `shop`, and logs at or below that name.
+- Both services and watchers need a token.
+- Among entries of one level, the oldest is dropped first.
+- An entry is delivered when the hub takes it to write to the watcher's connection. Watchers don't acknowledge entries.
+- An entry that's over the size limit isn't cut short. It's dropped whatever its level, and the watchers who wanted it are told, as is the service.
 - An entry is matched when its last line reaches the hub. A later change of choices doesn't remove entries that are already waiting.
 - An entry that nobody wants is ignored without an error, since a service's levels can be a moment out of date.
 - Several services can sign in under one name. They're told the same levels, and watchers can't tell their entries apart.
@@ -27,6 +25,8 @@
 - Bytes that aren't UTF-8, and characters that a terminal would act on (but not tabs), reach watchers as U+FFFD.
 - An entry that its service never finishes is neither delivered nor counted. Whole entries that have reached the hub are published even if their service has gone since.
 - A client may be silent for good between messages, but only for a minute within one, or before its first.
+- A watcher may go two minutes without reading, or without answering. That can disconnect one who reads 1 KB/s (see README.md), or whose network would have come back.
 - A watcher who closes its sending side has left. A watcher's line of over 1024 bytes ends its connection, and so does a command that finds 256 KiB of replies unsent for a second (`error too many unread replies`). In each case its wishes go at once, and it's still sent its replies and the entries that count as delivered.
+- A watcher who has left may keep its seat until its last write ends.
 - A watcher whose connection breaks, or who is disconnected for not reading, may have part of an entry. The last line then lacks its LF, or there are fewer lines than `log+N` said.
 - At a shutdown, a watcher has about three seconds to read what was waiting for it.
