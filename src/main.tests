@@ -493,6 +493,66 @@ test "an entry that's too large is counted by just the watchers who wanted it" w
   })
 }
 
+const too_many_lines = "error an entry can have at most 100000 more lines\n"
+
+// Checks that a watcher has nothing more to read, and has these counts.
+fn expect_counts(connection: Str, delivered: Int, dropped: Int) {
+  expect send(connection, "stats\n")
+    == "stats matched={delivered + dropped} delivered={delivered} waiting=0 dropped={dropped}\n"
+}
+
+fn start_shop_and_two_watchers() {
+  start_watcher("ann", ["watch * info"])
+  start_watcher("bob", ["watch * fatal"])
+  _ = start_service("shop")
+}
+
+test "a wild count of lines is a dropped entry, and ends the connection at once" with scenarios {
+  with_server(() => {
+    start_shop_and_two_watchers()
+    expect send("shop", "log info shop before\n") == ""
+    expect_last_reply("shop", "log+100001 error shop.cart boom\n", too_many_lines)
+    expect receive("ann") == "log info shop before\ndropped 1 error=1\n"
+    expect_counts("ann", delivered: 1, dropped: 1)
+    expect_counts("bob", delivered: 0, dropped: 0)
+  })
+}
+
+test "a wild count ends the connection even if nobody wants its entry" with scenarios {
+  with_server(() => {
+    start_shop_and_two_watchers()
+    expect_last_reply("shop", "log+1000000 debug shop.db x\nlog error shop after\n", too_many_lines)
+    for name in ["ann", "bob"] { expect_counts(name, delivered: 0, dropped: 0) }
+  })
+}
+
+test "a count of 100,000 lines is trusted, whether or not the entry fits" with scenarios {
+  with_server(() => {
+    start_shop_and_two_watchers()
+    expect send("shop", "log+100000 error shop x\n" + "\n".repeat(100_000)) == ""
+    expect receive("ann") == "log+100000 error shop x\n" + "| \n".repeat(100_000)
+    expect send("shop", "log+100000 error shop y\n" + "abc\n".repeat(100_000))
+      == "error an entry over 262144 bytes was dropped\n"
+    expect receive("ann") == "dropped 1 error=1\n"
+    expect send("shop", "log info shop after\n") == ""
+    expect receive("ann") == "log info shop after\n"
+  })
+}
+
+test "a bad line with a wild count keeps its own error, and counts for nothing" with scenarios {
+  with_server(() => {
+    start_shop_and_two_watchers()
+    (line, reason) = each(
+      ("log+100001 error mail x", "that logger isn't under your name"),
+      ("log+100001 error shop. x", "bad logger name"),
+      ("log+100001 loud shop x", "the levels are: trace debug info warn error fatal"),
+      ("log+99999999999999999 error shop x", "expected: log[+LINES] LEVEL LOGGER TEXT"),
+    )
+    expect_last_reply("shop", "{line}\n", "error {reason}\n")
+    expect_counts("ann", delivered: 0, dropped: 0)
+  })
+}
+
 // The number after `key=` in a line.
 fn field(line: Str, key: Str) -> Int {
   line.words().filter_map(word => word.strip_prefix("{key}=")?.to_int()).first()
