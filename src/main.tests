@@ -553,6 +553,31 @@ test "a bad line with a wild count keeps its own error, and counts for nothing" 
   })
 }
 
+type WildCount = Size where it > 100_000
+type FewLines = Int where 0 <= it <= 5
+
+test "no count over the limit goes unnoticed, whatever comes with it" (
+  count: WildCount,
+  is_oversized: Bool,
+  earlier: FewLines,
+  later: FewLines,
+) with scenarios {
+  with_server(() => {
+    start_shop_and_two_watchers()
+    ordinary = "log info shop ordinary\n"
+    wild = "log+{count} error shop {"x".repeat(if is_oversized { 256 << 10 } else { 1 })}\n"
+    expect_last_reply(
+      "shop",
+      ordinary.repeat(earlier) + wild + ordinary.repeat(later),
+      too_many_lines,
+    )
+    expect receive("ann").lines().sorted()
+      == "dropped 1 error=1\n{ordinary.repeat(earlier)}".lines()
+    expect_counts("ann", delivered: earlier, dropped: 1)
+    expect_counts("bob", delivered: 0, dropped: 0)
+  })
+}
+
 // The number after `key=` in a line.
 fn field(line: Str, key: Str) -> Int {
   line.words().filter_map(word => word.strip_prefix("{key}=")?.to_int()).first()

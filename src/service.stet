@@ -86,6 +86,15 @@ fn receive_entry(edit connection: listener.Connection, service: Str) {
       and descends_from(logger, service)
   }
 
+  // No count can keep watchers in the dark for more than 100,000 lines.
+  claim before read_line_within(_, _) { has_believable_count() }
+  claim before listener.Connection.skip_line(_) { has_believable_count() }
+
+  // Once a first line is understood, watchers hear of its entry, unless the connection ends first.
+  claim if succeeds or fails entry.Mistake(_) {
+    entry.parse_header never returned _ or Hub.publish called
+  }
+
   first = connection.read_line(entry.max_size) catch :too_long {
     start = copy connection.buffered().first_items(entry.max_size)
     header = entry.parse_header(start, service)
@@ -104,6 +113,10 @@ fn receive_entry(edit connection: listener.Connection, service: Str) {
   }
 
   Hub.publish(header.logger, header.level, Frozen.of(message))
+}
+
+spec fn has_believable_count() -> Bool {
+  last entry.parse_header returned parsed and parsed.more_lines <= 100_000
 }
 
 // Returns none, and leaves the line unread, if it's longer than `room`.
