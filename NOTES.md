@@ -1,7 +1,7 @@
 # Notes
 
 ## Open questions about the spec
-- **What if a service miscounts a stack trace's lines?** The hub trusts the N of `log+N`. If it's too high, the next entries are taken for lines of that trace, and nobody is told. A limit on N would catch a wild count, but would hang up on a service whose trace really is that long.
+None.
 
 ## Rules that must always hold
 1. A service is asked for exactly the detail that some connected watcher wants: no less, no more, and nothing for a watcher who has gone.
@@ -23,7 +23,8 @@
 - An entry counts against a backlog as the bytes that the watcher would be sent, plus 128.
 - A `dropped` line counts the losses since the last one. It comes ahead of the waiting entries, so it doesn't mark where the gaps are.
 - Bytes that aren't UTF-8, and characters that a terminal would act on (but not tabs), reach watchers as U+FFFD.
-- An entry that its service never finishes is neither delivered nor counted. Whole entries that have reached the hub are published even if their service has gone since.
+- The limit on the N of `log+N` applies even if the first line is itself over the size limit. A line with any other mistake gets that mistake's error, and counts for nothing. An N over 2^56 is such a mistake.
+- An entry that its service never finishes is neither delivered nor counted, unless its N is over the limit. Whole entries that have reached the hub are published even if their service has gone since.
 - A client may be silent for good between messages, but only for a minute within one, or before its first.
 - A watcher may go two minutes without reading, or without answering. That can disconnect one who reads 1 KB/s (see README.md), or whose network would have come back.
 - A watcher who closes its sending side has left. A watcher's line of over 1024 bytes ends its connection, and so does a command that finds 256 KiB of replies unsent for a second (`error too many unread replies`). In each case its wishes go at once, and it's still sent its replies and the entries that count as delivered.

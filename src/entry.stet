@@ -5,6 +5,9 @@ import ./name as names
 // The most that a service can send as one entry.
 pub const max_size = 256 << 10
 
+// The largest N in `log+N`.
+pub const max_more_lines = 100_000
+
 // An entry's first line. `more_lines` is how many follow it, as in a stack trace.
 pub data Header { more_lines: Size, level: Level, logger: Str, text: [u8] }
 
@@ -13,6 +16,7 @@ pub table Mistake | message: Str {
   bad_level       | "the levels are: trace debug info warn error fatal"
   bad_name        | "bad logger name"
   not_your_logger | "that logger isn't under your name"
+  too_many_lines  | "an entry can have at most {max_more_lines} more lines"
 }
 
 pub fn parse_header(line: [u8], service: Str) -> Header {

@@ -97,11 +97,11 @@ fn receive_entry(edit connection: listener.Connection, service: Str) {
 
   first = connection.read_line(entry.max_size) catch :too_long {
     start = copy connection.buffered().first_items(entry.max_size)
-    header = entry.parse_header(start, service)
+    header = accept_header(start, service)
     return drop_entry(edit connection, header, unread_lines: header.more_lines + 1)
   }
 
-  header = entry.parse_header(first, service)
+  header = accept_header(first, service)
   var message = entry.first_line(header), size = first.size
   for done in 0..header.more_lines {
     // The line break before this line counts too.
@@ -117,6 +117,18 @@ fn receive_entry(edit connection: listener.Connection, service: Str) {
 
 spec fn has_believable_count() -> Bool {
   last entry.parse_header returned parsed and parsed.more_lines <= 100_000
+}
+
+// Parses a first line, and refuses a wild count, which would swallow the entries that follow. The
+// watchers who wanted that entry count it as dropped.
+fn accept_header(line: [u8], service: Str) -> entry.Header {
+  header = entry.parse_header(line, service)
+  if header.more_lines > entry.max_more_lines {
+    Hub.publish(header.logger, header.level, none)
+    fail entry.Mistake.too_many_lines
+  }
+
+  header
 }
 
 // Returns none, and leaves the line unread, if it's longer than `room`.

@@ -162,6 +162,13 @@ def a_service_that_exits_loses_no_entries(_hub):
         assert ann.lines.readline() == b"log info shop done\n"
 
 
+def a_wild_count_is_reported_though_the_service_sends_on(_hub):
+    ann, shop = watcher("watch * info"), service("shop")
+    shop.socket.sendall(b"log+1000000 error shop.cart boom\n" + b"log error shop more\n" * 100_000)
+    assert shop.lines.read() == b"error an entry can have at most 100000 more lines\n"
+    assert read_until_caught_up(ann) == ({}, {"error": 1})
+
+
 def watcher_behind():
     """Returns a watcher whose socket is full, and the service that flooded it."""
     slow, shop = watcher("watch shop debug"), service("shop")
@@ -270,6 +277,7 @@ checks = [
     (a_flood_costs_a_slow_watcher_only_debug_entries, "256M"),
     (a_watcher_can_turn_a_flood_off, "256M"),
     (a_service_that_exits_loses_no_entries, "256M"),
+    (a_wild_count_is_reported_though_the_service_sends_on, "256M"),
     (a_watcher_who_reads_nothing_can_turn_a_flood_off, "256M"),
     (a_shutdown_finishes_a_stuck_write, "256M"),
     (stalled_watchers_cannot_fill_the_memory, "128M"),
