@@ -1,5 +1,6 @@
 // These tests run the real main on a simulated network and clock.
 import net
+import shlex
 import tasks
 import server/scenarios { checkpoint, close, send_sigterm, wait, write_bytes }
 
@@ -95,6 +96,50 @@ test "a client without the right token learns nothing, and no token is logged" w
     for text in [any_service_token, shop_token, watcher_token, "secret"] {
       expect not since.was_logged(text)
     }
+  })
+}
+
+const name_rule = "a name is *, or up to 200 bytes in up to 16 parts joined by dots"
+
+// Starts a hub whose SERVICE_TOKENS gives `shop_token` this name, beside a good pair.
+fn start_hub_with(name: Str) -> scenarios.HostProcess {
+  services = shlex.quote("pay:{any_service_token},{name}:{shop_token}")
+  scenarios.start_command(
+    "SERVICE_TOKENS={services} WATCHER_TOKENS=ann:{watcher_token} --listen 127.0.0.1:8090"
+  )
+}
+
+test "a bad name for a service's token stops the hub, and isn't quoted" with scenarios {
+  name: Text = each(
+    "shop.*",
+    "shop.",
+    "shop..db",
+    "shop db",
+    "a".repeat(201),
+    "a.".repeat(16) + "a",
+    "a+secret/in+the/wrong+place=",
+    "a".repeat(300),
+    "",
+  )
+  scenarios.run(main, autostart: false, () => {
+    process = start_hub_with(name)
+    expect process.wait_for_exit(1s) == 2 and process.stdout() == ""
+    expect process.stderr().contains("SERVICE_TOKENS: {name_rule}")
+    for part in ["pay", any_service_token, name, shop_token] {
+      expect part.is_empty() or not process.stderr().contains(part)
+    }
+  })
+}
+
+test "a service's token can be for * or any logger, and a watcher's for anyone" with scenarios {
+  with_server(() => {
+    scenarios.start([
+      "SERVICE_TOKENS=*:{any_service_token},shop.db:{shop_token}",
+      "WATCHER_TOKENS=ann@example:{watcher_token}",
+    ])
+    expect send("a", "service mail {any_service_token}\n") == "ok\nlevels mail=off\n"
+    expect send("b", "service shop.db {shop_token}\n") == "ok\nlevels shop.db=off\n"
+    start_watcher("ann")
   })
 }
 
