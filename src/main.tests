@@ -131,6 +131,39 @@ test "a bad name for a service's token stops the hub, and isn't quoted" with sce
   })
 }
 
+table NamePiece | spelling: Str {
+  letter        | "a"
+  part          | ".B-1_$"
+  eight_parts   | "a.a.a.a.a.a.a.a"
+  fifty_letters | "abcdefghijabcdefghijabcdefghijabcdefghijabcdefghij"
+  dot           | "."
+  star          | "*"
+  space         | " "
+  accent        | "é"
+}
+
+type NamePieces = List<NamePiece> where it.size <= 6
+
+fn signs_in(connection: Str, name: Str) -> Bool {
+  send(connection, "service {name} {shop_token}\n") == "ok\nlevels {name}=off\n"
+}
+
+test "the hub starts with just the token names that a service can sign in under" (
+  pieces: NamePieces,
+) with scenarios {
+  name = pieces.map(piece => piece.spelling).join("")
+  scenarios.run(main, autostart: false, () => {
+    open_to_all = start_hub_with("*")
+    expect open_to_all.wait_for_exit(1s) is none
+    is_usable = signs_in("first", name)
+    open_to_all.signal(:term)
+    expect open_to_all.wait_for_exit(5s) == 0
+
+    exit_code = start_hub_with(name).wait_for_exit(1s)
+    expect if is_usable { exit_code is none and signs_in("second", name) } else { exit_code == 2 }
+  })
+}
+
 test "a service's token can be for * or any logger, and a watcher's for anyone" with scenarios {
   with_server(() => {
     scenarios.start([

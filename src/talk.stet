@@ -19,7 +19,9 @@ pub const options: listener.Options = listener.Options {
 }
 
 // A service's token belongs to a logger name, and lets it sign in at or below that name.
-pub data Access { services: config.Tokens, watchers: config.Tokens }
+pub type ServiceTokens = config.Tokens where it.names().all(name => names.parse(name) is not none)
+
+pub data Access { services: ServiceTokens, watchers: config.Tokens }
 
 type Client = service(name: Text) | watcher
 
