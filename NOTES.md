@@ -1,7 +1,7 @@
 # Notes
 
 ## Open questions about the spec
-None.
+- **Should the hub also refuse to start with a token that no client could send?** Only names are checked. A token with a space in it, or one too long for a greeting of 1024 bytes, is accepted and never works. A pair in the wrong order is accepted too, if its secret happens to be a valid name, as a hex one is.
 
 ## Rules that must always hold
 1. A service is asked for exactly the detail that some connected watcher wants: no less, no more, and nothing for a watcher who has gone.
@@ -10,6 +10,7 @@ None.
 4. A stack trace reaches me whole or not at all.
 5. My delivered, waiting and dropped entries add up to those that matched, and I'm told of each dropped one once.
 6. A slow watcher holds up no service and no other watcher, and can't fill the hub's memory.
+7. If the hub starts, every name in SERVICE_TOKENS is one that a service can sign in under.
 
 ## Other rules
 - There's one tree of logger names. A service signs in at a name in it, such as `shop`, and logs at or below that name.

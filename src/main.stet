@@ -7,6 +7,7 @@ import tasks
 import server/config
 import server/listener
 import ./hub { Hub }
+import ./name as names
 import ./talk
 
 data Options is cli.Cli {
@@ -17,7 +18,7 @@ data Options is cli.Cli {
 fn main() {
   Options { listen: address } = cli.read<Options>("tailhub")
   access = talk.Access {
-    services: config.tokens_from_env("SERVICE_TOKENS"),
+    services: read_service_tokens(),
     watchers: config.tokens_from_env("WATCHER_TOKENS"),
   }
 
@@ -32,6 +33,17 @@ fn main() {
     )
     if not has_listened { tasks.quit(1) }
   }
+}
+
+fn read_service_tokens() -> talk.ServiceTokens {
+  tokens = config.tokens_from_env("SERVICE_TOKENS") catch problem {
+    // The library refuses some names itself, such as an empty one, but states a looser rule.
+    Log.line("SERVICE_TOKENS: {names.rule()}")
+    fail problem
+  }
+
+  // The name isn't quoted, since in a pair that's in the wrong order, it's the secret.
+  talk.ServiceTokens.of(tokens) else fail config.invalid("SERVICE_TOKENS", names.rule())
 }
 
 // Every backlog could fill at once, and with its queues' spare room, take twice its capacity. This

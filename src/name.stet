@@ -7,6 +7,11 @@ pub const max_depth = 16
 
 const part_bytes = ascii_set_where(c => c is 'a'..='z' | 'A'..='Z' | '0'..='9' | '_' | '-' | '$')
 
+// What `parse` accepts, in words for an error message.
+pub fn rule() -> LogLine {
+  "a name is *, or up to {max_size} bytes in up to {max_depth} parts joined by dots, each made of one or more ASCII letters, digits, _, - or $"
+}
+
 pub fn parse(word: Str) -> Str? {
   claim if result is some(name) {
     name == if word == "*" { "" } else { word }
