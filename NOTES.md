@@ -11,6 +11,7 @@
 5. My delivered, waiting and dropped entries add up to those that matched, and I'm told of each dropped one once.
 6. A slow watcher holds up no service and no other watcher, and can't fill the hub's memory.
 7. If the hub starts, every name in SERVICE_TOKENS is one that a service can sign in under.
+8. A burst from the services costs me nothing if I read as fast as the hub can write.
 
 ## Other rules
 - There's one tree of logger names. A service signs in at a name in it, such as `shop`, and logs at or below that name.

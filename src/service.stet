@@ -62,6 +62,11 @@ fn has_output(seen_version: Int?) -> Bool {
 // Publishes each entry as it arrives. It returns at a line that isn't one, since there's no telling
 // where the next begins.
 fn read_entries(edit connection: listener.Connection, service: Str) -> listener.EndReason? {
+  // However much input has arrived, other tasks get to run between any two entries.
+  claim before receive_entry(_, _) {
+    after receive_entry(_, _) returned _ { tasks.Tasks.sleep called }
+  }
+
   loop {
     connection.mark_idle()
     receive_entry(edit connection, service) catch entry.Mistake(mistake) {
