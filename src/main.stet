@@ -6,6 +6,7 @@ import net
 import tasks
 import server/config
 import server/listener
+import ./backlog { Capacity }
 import ./hub { Hub }
 import ./name as names
 import ./talk
@@ -15,14 +16,16 @@ data Options is cli.Cli {
 }
 
 // The exit code is 2 for a bad option or setting, and 1 for any other failure.
-fn main() {
+fn main() { run(hub.backlog_capacity) }
+
+fn run(capacity: Capacity) {
   Options { listen: address } = cli.read<Options>("tailhub")
   access = talk.Access {
     services: read_service_tokens(),
     watchers: config.tokens_from_env("WATCHER_TOKENS"),
   }
 
-  with Hub = hub.new(seats_that_fit(), hub.backlog_capacity) {
+  with Hub = hub.new(seats_that_fit(capacity), capacity) {
     has_listened = listener.serve(
       address.host,
       address.port,
@@ -48,9 +51,9 @@ fn read_service_tokens() -> talk.ServiceTokens {
 
 // Every backlog could fill at once, and with its queues' spare room, take twice its capacity. This
 // has to be asked while there are none, or what they hold would count twice.
-fn seats_that_fit() -> hub.SeatCount {
+fn seats_that_fit(capacity: Capacity) -> hub.SeatCount {
   for seats in reverse 1..=hub.max_watchers {
-    if config.has_memory_for_growth(seats * 2 * hub.backlog_capacity) { return seats }
+    if config.has_memory_for_growth(seats * 2 * capacity) { return seats }
   }
 
   0

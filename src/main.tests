@@ -8,18 +8,14 @@ const any_service_token = "any-service-0123456789"
 const shop_token = "shop-only-0123456789"
 const watcher_token = "watcher-0123456789"
 
-fn with_server(scenario: fn()) {
-  scenarios.run(
-    main,
-    settings: [
-      "--listen",
-      "127.0.0.1:8090",
-      "SERVICE_TOKENS=*:{any_service_token},shop:{shop_token}",
-      "WATCHER_TOKENS=ann:{watcher_token}",
-    ],
-    scenario,
-  )
-}
+const usual_settings: [Str] = [
+  "--listen",
+  "127.0.0.1:8090",
+  "SERVICE_TOKENS=*:{any_service_token},shop:{shop_token}",
+  "WATCHER_TOKENS=ann:{watcher_token}",
+]
+
+fn with_server(scenario: fn()) { scenarios.run(main, settings: usual_settings, scenario) }
 
 // Sends text on the named connection, which stays open, and returns what arrives within a second.
 fn send(connection: Str, text: Str) -> Text {
@@ -846,6 +842,38 @@ test "replies never split a stack trace, and counts hold, however reads and writ
     entries = headers.map(header => "{header}| {frame}\n").join("")
     expect without_stats(text) == ("ok\nok\n{entries}bye\n", 6)
   })
+}
+
+// A backlog here holds less than a socket does. So in a burst that fits in the socket, the watcher
+// takes each write at once, and any loss is the hub's doing.
+fn main_with_small_backlogs() -> u8 {
+  run(4 << 10) catch _ { return 1 }
+  0
+}
+
+fn expect_whole_burst(services: Size, count: Size, text_size: Size) {
+  scenarios.run(main_with_small_backlogs, settings: usual_settings, () => {
+    start_watcher("ann", ["watch * debug"])
+    shops = List.filled_by(services, _ => net.connect("127.0.0.1", scenarios.port))
+    for shop in shops { shop.add("service shop {shop_token}\n") }
+
+    wait(1s)
+    entries = "log debug shop.db {"x".repeat(text_size)}\n".repeat(count)
+    for shop in shops { expect Net.write_some(shop, entries) == :sent(entries.size) }
+
+    wait(1s)
+    text = receive("ann")
+    expect_counts("ann", delivered: services * count, dropped: 0)
+    expect text == entries.repeat(services)
+  })
+}
+
+test "a watcher who keeps up loses nothing in a long burst" with scenarios {
+  expect_whole_burst(services: 5, count: 300, text_size: 20)
+}
+
+test "a watcher who keeps up loses nothing when many services each send an entry" with scenarios {
+  expect_whole_burst(services: 50, count: 1, text_size: 1000)
 }
 
 test "a shutdown says goodbye, and doesn't wait for idle clients" with scenarios {
