@@ -859,9 +859,12 @@ fn expect_whole_burst(services: Size, count: Size, text_size: Size) {
 
     wait(1s)
     entries = "log debug shop.db {"x".repeat(text_size)}\n".repeat(count)
-    for shop in shops { expect Net.write_some(shop, entries) == :sent(entries.size) }
+    simulate(only: [], () => {
+      for shop in shops { expect Net.write_some(shop, entries) == :sent(entries.size) }
 
-    wait(1s)
+      wait(10s)
+    })
+
     text = receive("ann")
     expect_counts("ann", delivered: services * count, dropped: 0)
     expect text == entries.repeat(services)
@@ -874,6 +877,18 @@ test "a watcher who keeps up loses nothing in a long burst" with scenarios {
 
 test "a watcher who keeps up loses nothing when many services each send an entry" with scenarios {
   expect_whole_burst(services: 50, count: 1, text_size: 1000)
+}
+
+type ServiceCount = Int where 1 <= it <= 20
+type EntryCount = Int where 1 <= it <= 3
+type TextSize = Int where 0 <= it <= 1000
+
+test "a watcher who keeps up loses nothing in a burst of any shape, in any order of tasks" (
+  services: ServiceCount,
+  count: EntryCount,
+  text_size: TextSize,
+) with scenarios {
+  expect_whole_burst(services, count, text_size)
 }
 
 test "a shutdown says goodbye, and doesn't wait for idle clients" with scenarios {
