@@ -2,6 +2,7 @@
 
 ## Open questions about the spec
 - **Should the hub also refuse to start with a token that no client could send?** Only names are checked. A token with a space in it, or one too long for a greeting of 1024 bytes, is accepted and never works. A pair in the wrong order is accepted too, if its secret happens to be a valid name, as a hex one is.
+- **What gives way if a burst is too large for the hub's memory?** Rule 8. An entry waits for the hub to write earlier ones only if there's 16 times its size to spare, which at 256 MB is about 50 of the largest entries at once. The rest are published straight away, so even a fast watcher can be told of drops. Holding them all got services cut off, and their entries lost uncounted.
 
 ## Rules that must always hold
 1. A service is asked for exactly the detail that some connected watcher wants: no less, no more, and nothing for a watcher who has gone.
@@ -11,7 +12,7 @@
 5. My delivered, waiting and dropped entries add up to those that matched, and I'm told of each dropped one once.
 6. A slow watcher holds up no service and no other watcher, and can't fill the hub's memory.
 7. If the hub starts, every name in SERVICE_TOKENS is one that a service can sign in under.
-8. A burst from the services costs me nothing if I read as fast as the hub can write.
+8. A burst from the services costs me nothing if I read as fast as the hub can write, which means that my connection takes each write at once.
 
 ## Other rules
 - There's one tree of logger names. A service signs in at a name in it, such as `shop`, and logs at or below that name.
@@ -19,7 +20,7 @@
 - Among entries of one level, the oldest is dropped first.
 - An entry is delivered when the hub takes it to write to the watcher's connection. Watchers don't acknowledge entries.
 - An entry that's over the size limit isn't cut short. It's dropped whatever its level, and the watchers who wanted it are told, as is the service.
-- An entry is matched when its last line reaches the hub. A later change of choices doesn't remove entries that are already waiting.
+- An entry is matched when its last line reaches the hub, or a moment later if the hub first has to catch up with its writing. A later change of choices doesn't remove entries that are already waiting.
 - An entry that nobody wants is ignored without an error, since a service's levels can be a moment out of date.
 - Several services can sign in under one name. They're told the same levels, and watchers can't tell their entries apart.
 - An entry counts against a backlog as the bytes that the watcher would be sent, plus 128.

@@ -4,15 +4,15 @@ a quiet machine, since on a busy one this script's own reading can fall behind.
 
     stet build && PROGRAM=tmp/main PORT=7070 slow/burst.py
 """
+import contextlib
 import multiprocessing
 import pathlib
+import socket
 import sys
 import threading
 
 sys.path.insert(0, str(pathlib.Path(__file__).parent.parent / "test"))
 from load import fields, running_hub, send_all, service, watcher
-
-LAST = b"log fatal shop over\n"
 
 
 def send_burst(services, entries):
@@ -22,29 +22,47 @@ def send_burst(services, entries):
         sender.start()
     for sender in senders:
         sender.join()
-    send_all(service("shop"), LAST)
+
+
+def watch_burst(services, count, text_size):
+    """Returns the watcher's stats, and how many bytes short of the whole burst it was sent."""
+    ann = watcher("watch * debug")
+    entries = (b"log debug shop.db " + b"x" * text_size + b"\n") * count
+
+    # The senders have a process of their own, so that they don't slow the reading down.
+    senders = multiprocessing.Process(target=send_burst, args=(services, entries))
+    senders.start()
+    buffer, unread = bytearray(4 << 20), services * len(entries)
+    ann.socket.settimeout(5)
+    with contextlib.suppress(TimeoutError):
+        while unread:
+            # This counts the bytes without copying them.
+            size = ann.socket.recv_into(buffer, 0, socket.MSG_TRUNC)
+            assert size, "the hub hung up"
+            unread -= size
+    senders.join()
+    return fields(ann.ask("stats")), unread
 
 
 def check_burst(services, count, text_size):
     with running_hub():
-        ann = watcher("watch * debug")
-        entries = (b"log debug shop.db " + b"x" * text_size + b"\n") * count
-
-        # The senders have a process of their own, so that they don't slow the reading down.
-        senders = multiprocessing.Process(target=send_burst, args=(services, entries))
-        senders.start()
-        buffer, tail = memoryview(bytearray(4 << 20)), b""
-        while tail != LAST:
-            size = ann.socket.recv_into(buffer)
-            assert size, "the hub hung up"
-            tail = (tail + buffer[:size][-len(LAST):])[-len(LAST):]
-        senders.join()
-
-        total = services * count + 1  # LAST counts too.
-        stats = fields(ann.ask("stats"))
+        total = services * count
+        stats, unread = watch_burst(services, count, text_size)
         assert stats == {"matched": total, "delivered": total, "waiting": 0, "dropped": 0}, stats
+        assert unread == 0
+
+
+def check_burst_with_little_memory():
+    """The watcher may lose entries here, but no service may be cut off."""
+    with running_hub(STET_MEMORY="256M"):
+        stats, _ = watch_burst(services=500, count=2, text_size=250_000)
+        assert stats["matched"] == stats["delivered"] + stats["dropped"] == 1_000, stats
 
 
 if __name__ == "__main__":
     check_burst(services=50, count=20_000, text_size=20)
+    check_burst(services=500, count=200, text_size=1_000)
+    check_burst(services=500, count=10, text_size=10_000)
+    check_burst(services=50, count=8, text_size=250_000)
+    check_burst_with_little_memory()
     print("passed")

@@ -16,6 +16,7 @@ pub const backlog_capacity = 4 << 20
 pub type SeatCount = Int where 0 <= it <= max_watchers
 
 pub const demand_changed = tasks.Notify.new()
+pub const writes_caught_up = tasks.Notify.new()
 const news_arrived = tasks.Notify.new()
 
 pub shared port Hub = State {
@@ -29,6 +30,8 @@ pub shared port Hub = State {
   publish,
   has_news,
   take_news,
+  set_writable,
+  owes_a_write,
 }
 
 pub type State {
@@ -38,6 +41,7 @@ pub type State {
   demand: Demand = Demand(),
   version: Size = 0,  // Counts the changes to `demand`.
   next_id: Size = 0,
+  writable: Set<WatcherId> = Set(),  // the watchers whose connections take all that they're sent
 }
   // Only the watchers who are here have a say in what services send.
   claim every id: WatcherId { @demand.wishes.has(id) == @backlogs.has(id) }
@@ -87,9 +91,10 @@ pub fn State.join(edit self) -> WatcherId? {
 }
 
 pub fn State.leave(edit self, id: WatcherId) {
-  claim not @demand.wishes.has(id) and @version > old @version
+  claim not @demand.wishes.has(id) and @version > old @version and not @writable.has(id)
   claim others_are_untouched(old self, self, id)
 
+  @set_writable(id, false)
   @backlogs.swap_remove(id)
   @demand.set(id, none)
   @announce_demand()
@@ -97,10 +102,11 @@ pub fn State.leave(edit self, id: WatcherId) {
 
 // Forgets all that a watcher chose. Its backlog stays, and so does its place.
 pub fn State.withdraw(edit self, id: WatcherId) {
-  claim @demand.wishes[id].is_empty() and @version > old @version
+  claim @demand.wishes[id].is_empty() and @version > old @version and not @writable.has(id)
   claim others_are_untouched(old self, self, id) and identical(@backlogs, old @backlogs)
 
   if not @backlogs.has(id) { no_such_watcher() }
+  @set_writable(id, false)
   @demand.set(id, Map())
   @announce_demand()
 }
@@ -233,5 +239,42 @@ pub fn State.take_news(edit self, id: WatcherId, enough: Size) -> News {
   edit waiting = @backlogs.get(id) else no_such_watcher()
   entries = waiting.deliver_batch(enough)
   drops = waiting.report_drops()
-  News { drops, entries, tally: waiting.tally() }
+  tally = waiting.tally()
+  @release_services()
+  News { drops, entries, tally }
+}
+
+pub fn State.set_writable(edit self, id: WatcherId, is_writable: Bool) {
+  claim @writable.has(id) == is_writable
+
+  if is_writable { @writable.add(id) } else { @writable.swap_remove(id) }
+  @release_services()
+}
+
+// Whether entries are piling up for a watcher only because the hub hasn't got round to writing
+// them. An eighth of a backlog counts, which leaves room for the largest entry.
+pub fn State.owes_a_write(self) -> Bool {
+  // Services never wait for a watcher whose connection is full, or who has gone.
+  claim if result {
+    any id, each in @backlogs { @writable.has(id) and each.used > 0 }
+  }
+
+  // Otherwise, each watcher who keeps up has most of its backlog free.
+  claim result or every id, each in @backlogs {
+    if @writable.has(id) { each.used <= @capacity / 2 }
+  }
+
+  for id, each in @backlogs {
+    invariant every seen, held in @backlogs {
+      if not _rest.has(seen) and @writable.has(seen) { held.used <= @capacity / 2 }
+    }
+
+    if each.used > @capacity / 8 and @writable.has(id) { return true }
+  }
+
+  false
+}
+
+fn State.release_services(self) {
+  if not @owes_a_write() { writes_caught_up.wake_all() }
 }

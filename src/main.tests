@@ -851,17 +851,25 @@ fn main_with_small_backlogs() -> u8 {
   0
 }
 
+fn connect_shops(count: Size) -> List<net.Conn> {
+  shops = List.filled_by(count, _ => net.connect("127.0.0.1", scenarios.port))
+  for shop in shops { shop.add("service shop {shop_token}\n") }
+
+  wait(1s)
+  shops
+}
+
+fn send_at_once(shops: [net.Conn], entries: Str) {
+  for shop in shops { expect Net.write_some(shop, entries) == :sent(entries.size) }
+}
+
 fn expect_whole_burst(services: Size, count: Size, text_size: Size) {
   scenarios.run(main_with_small_backlogs, settings: usual_settings, () => {
     start_watcher("ann", ["watch * debug"])
-    shops = List.filled_by(services, _ => net.connect("127.0.0.1", scenarios.port))
-    for shop in shops { shop.add("service shop {shop_token}\n") }
-
-    wait(1s)
+    shops = connect_shops(services)
     entries = "log debug shop.db {"x".repeat(text_size)}\n".repeat(count)
     simulate(only: [], () => {
-      for shop in shops { expect Net.write_some(shop, entries) == :sent(entries.size) }
-
+      send_at_once(shops, entries)
       wait(10s)
     })
 
@@ -889,6 +897,38 @@ test "a watcher who keeps up loses nothing in a burst of any shape, in any order
   text_size: TextSize,
 ) with scenarios {
   expect_whole_burst(services, count, text_size)
+}
+
+test "a watcher who stalls or goes in the middle of a burst holds up no service" with scenarios {
+  scenarios.run(main_with_small_backlogs, settings: usual_settings, () => {
+    start_watcher("ann", ["watch * fatal"])
+    slow = net.connect("127.0.0.1", scenarios.port)
+    slow.add("watcher {watcher_token}\nwatch * debug\n")
+    shops = connect_shops(10)
+    last = "log fatal shop last\n"
+    simulate(only: [], () => {
+      send_at_once(shops, "log debug shop {"x".repeat(2000)}\n".repeat(5) + last)
+      if each(false, true) { Net.shutdown(slow) }
+      wait(10s)
+    })
+
+    expect receive("ann") == last.repeat(10)
+  })
+}
+
+test "a watcher who was behind and has caught up loses nothing in the next burst" with scenarios {
+  scenarios.run(main_with_small_backlogs, settings: usual_settings, () => {
+    start_watcher("ann", ["watch * debug"])
+    shops = connect_shops(50)
+    entry = "log debug shop {"x".repeat(1000)}\n"
+    send_at_once(shops, entry.repeat(3))
+    wait(1s)
+    expect dropped_in(receive("ann"), "debug") > 0
+
+    send_at_once(shops, entry)
+    wait(1s)
+    expect receive("ann") == entry.repeat(50)
+  })
 }
 
 test "a shutdown says goodbye, and doesn't wait for idle clients" with scenarios {

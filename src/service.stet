@@ -1,5 +1,6 @@
 // A service's connection.
 import net
+import runtime
 import tasks
 import server/listener
 import ./ending
@@ -10,6 +11,10 @@ import ./name { descends_from }
 import ./replies { Replies }
 
 const write_timeout = 1m
+
+// An entry that waits to be published takes three times its size, counting its line and the
+// connection's buffer. It waits only if this many times is free, which leaves most for the others.
+const memory_margin = 16
 
 // Reading and writing are separate tasks, so that new levels don't wait for the end of an entry,
 // and a write that's stuck, or that fails, costs none of the entries that have arrived.
@@ -74,7 +79,7 @@ fn read_entries(edit connection: listener.Connection, service: Str) -> listener.
       return none
     }
 
-    // Watchers get a turn after each entry, or a burst would overflow even a fast one's backlog.
+    // Watchers get a turn after each entry, so that a burst is written as it comes.
     _ = tasks.sleep(0s)
   }
 }
@@ -117,7 +122,18 @@ fn receive_entry(edit connection: listener.Connection, service: Str) {
     message.add(entry.later_line(line))
   }
 
+  let_writes_catch_up(message.size)
   Hub.publish(header.logger, header.level, Frozen.of(message))
+}
+
+// Many services can overfill a backlog with one entry each, so a turn after each isn't enough. This
+// waits for the hub's own writing, and never for a watcher to read.
+fn let_writes_catch_up(entry_size: Size) {
+  if not Hub.owes_a_write() { return }
+
+  // If memory is short, it's better for watchers to count drops than for services to be cut off.
+  _room = runtime.reserve(memory_margin * entry_size, is_lasting: false) else return
+  _ = hub.writes_caught_up.wait_until(forever, () => not Hub.owes_a_write())
 }
 
 spec fn has_believable_count() -> Bool {

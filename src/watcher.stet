@@ -105,10 +105,11 @@ fn read_commands(edit connection: listener.Connection, seat: Seat) -> listener.E
 // Writes replies and news until it's canceled, and then returns the rest of the write that it was
 // in. Returns none if the connection broke, or the watcher stopped reading.
 fn write_news(socket: net.Conn, seat: Seat) -> List<u8>? {
+  Hub.set_writable(seat.id, true)
   while hub.news_for(seat.id).wait_until(forever, () => has_output(seat)) {
     // A `stats` reply counts the entries that were taken before it, so replies go first.
     text = Replies.take_all() + news_text(Hub.take_news(seat.id, batch_size))
-    (outcome, sent) = net.write_counted(socket, text, write_timeout)
+    (outcome, sent) = write(socket, seat, text)
     if tasks.is_canceled() { return copy text.bytes[sent..] }
     if outcome is :timed_out {
       Log.line("a watcher took nothing for {write_timeout}, and was dropped")
@@ -118,6 +119,22 @@ fn write_news(socket: net.Conn, seat: Seat) -> List<u8>? {
   }
 
   some([])
+}
+
+// Returns how the write ended, and how many bytes were sent.
+fn write(socket: net.Conn, seat: Seat, bytes: [u8]) -> (Net.write, Int) {
+  claim before net.write_counted(_, _, _) {
+    last Hub.set_writable(id, is_writable) returned _ and id == seat.id and not is_writable
+  }
+
+  at_once = if Net.write_some(socket, bytes) is :sent(count) { count } else { 0 }
+  if at_once == bytes.size { return (:sent, at_once) }
+
+  // The rest waits for the watcher, and the services mustn't.
+  Hub.set_writable(seat.id, false)
+  (outcome, later) = net.write_counted(socket, bytes[at_once..], write_timeout)
+  Hub.set_writable(seat.id, outcome is :sent)
+  (outcome, at_once + later)
 }
 
 fn has_output(seat: Seat) -> Bool { Replies.size() > 0 or Hub.has_news(seat.id) }
