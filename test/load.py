@@ -162,6 +162,17 @@ def a_service_that_exits_loses_no_entries(_hub):
         assert ann.lines.readline() == b"log info shop done\n"
 
 
+def a_job_that_finishes_as_the_readme_says_loses_no_entries(_hub):
+    ann = watcher("watch shop info")
+    with socket.create_connection(("127.0.0.1", PORT), timeout=60) as job:
+        job.sendall(f"service shop {SERVICE_TOKEN}\n".encode() + b"log info shop x\n" * 50_000)
+        job.shutdown(socket.SHUT_WR)
+        while job.recv(1024):
+            pass
+    delivered, dropped = read_until_caught_up(ann)
+    assert delivered["info"] + dropped.get("info", 0) == 50_000
+
+
 def a_wild_count_is_reported_though_the_service_sends_on(_hub):
     ann, shop = watcher("watch * info"), service("shop")
     shop.socket.sendall(b"log+1000000 error shop.cart boom\n" + b"log error shop more\n" * 100_000)
@@ -277,6 +288,7 @@ checks = [
     (a_flood_costs_a_slow_watcher_only_debug_entries, "256M"),
     (a_watcher_can_turn_a_flood_off, "256M"),
     (a_service_that_exits_loses_no_entries, "256M"),
+    (a_job_that_finishes_as_the_readme_says_loses_no_entries, "256M"),
     (a_wild_count_is_reported_though_the_service_sends_on, "256M"),
     (a_watcher_who_reads_nothing_can_turn_a_flood_off, "256M"),
     (a_shutdown_finishes_a_stuck_write, "256M"),
