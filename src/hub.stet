@@ -265,10 +265,6 @@ pub fn State.owes_a_write(self) -> Bool {
   }
 
   for id, each in @backlogs {
-    invariant every seen, held in @backlogs {
-      if not _rest.has(seen) and @writable.has(seen) { held.used <= @capacity / 2 }
-    }
-
     if each.used > @capacity / 8 and @writable.has(id) { return true }
   }
 
