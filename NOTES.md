@@ -1,29 +1,32 @@
 # Notes
 
 ## Open questions about the spec
-- **Should the hub also refuse to start with a token that no client could send?** Only names are checked. A token with a space in it, or one too long for a greeting of 1024 bytes, is accepted and never works. A pair in the wrong order is accepted too, if its secret happens to be a valid name, as a hex one is.
-- **What gives way if a burst is too large for the hub's memory?** Rule 8. An entry waits for the hub to write earlier ones only if there's 16 times its size to spare, which at 256 MB is about 50 of the largest entries at once. The rest are published straight away, so even a fast watcher can be told of drops. Holding them all got services cut off, and their entries lost uncounted.
+None.
 
 ## Rules that must always hold
-1. A service is asked for exactly the detail that some connected watcher wants: no less, no more, and nothing for a watcher who has gone.
+1. A service is asked for exactly the detail that some connected watcher wants from it: no less, no more, and nothing for a watcher who has gone.
 2. I get the entries that I asked for and no others, in the order that they reached the hub. A logger for which I chose nothing follows its parent.
 3. If I fall behind, I never lose an entry while a less severe one is kept for me. I lose nothing until a new entry doesn't fit, and then the least severe go first, until the rest fit. The new entry takes its turn with them, so a large one can push others out and then be dropped itself. The one exception is an entry over the limit on size or on lines.
 4. A stack trace reaches me whole or not at all.
 5. My delivered, waiting and dropped entries add up to those that matched, and I'm told of each dropped one once.
 6. A slow watcher holds up no service and no other watcher, and can't fill the hub's memory.
 7. If the hub starts, every name in SERVICE_TOKENS is one that a service can sign in under.
-8. A burst from the services costs me nothing if I read as fast as the hub can write, which means that my connection takes each write at once.
+8. A burst from the services costs me nothing if I read as fast as the hub can write, which means that my connection takes each write at once. The one exception is a burst that's too large for the hub's memory, where I'm told of what I lose.
+9. A choice for one instance never changes what a service with another instance, or none, is asked for, or which of its entries match for me.
+10. Each entry shows exactly the instance that its connection signed in with.
 
 ## Other rules
 - There's one tree of logger names. A service signs in at a name in it, such as `shop`, and logs at or below that name.
 - Both services and watchers need a token.
+- At the start, only the names of tokens are checked. A token with a space in it, or one too long for a greeting of 1024 bytes, is accepted and never works. So is a pair in the wrong order, if its secret happens to be a valid name, as a hex one is.
+- In a burst, an entry waits for the hub to write earlier ones only if there's 16 times its size to spare, which at 256 MB is about 50 of the largest entries at once. The rest are published straight away, so that no service is cut off, and even a fast watcher can be told of drops.
 - Among entries of one level, the oldest is dropped first.
 - An entry is delivered when the hub takes it to write to the watcher's connection. Watchers don't acknowledge entries.
 - An entry that's over the size limit isn't cut short. It's dropped whatever its level, and the watchers who wanted it are told, as is the service.
 - An entry is matched when its last line reaches the hub, or a moment later if the hub first has to catch up with its writing. A later change of choices doesn't remove entries that are already waiting.
 - An entry that nobody wants is ignored without an error, since a service's levels can be a moment out of date.
-- Several services can sign in under one name. They're told the same levels, and watchers can't tell their entries apart.
-- An entry counts against a backlog as the bytes that the watcher would be sent, plus 128.
+- Several services can sign in under one name. Those with the same instance, or with none, are told the same levels, and watchers can't tell their entries apart.
+- An entry counts against a backlog as the bytes that the watcher would be sent, with any `@INSTANCE`, plus 128.
 - A `dropped` line counts the losses since the last one. It comes ahead of the waiting entries, so it doesn't mark where the gaps are.
 - Bytes that aren't UTF-8, and characters that a terminal would act on (but not tabs), reach watchers as U+FFFD.
 - The limit on the N of `log+N` applies even if the first line is itself over the size limit. A line with any other mistake gets that mistake's error, and counts for nothing. An N over 2^56 is such a mistake.
