@@ -1,6 +1,7 @@
 // A log entry, as a service sends it and as a watcher gets it.
 import ./levels { Level }
 import ./name as names
+import ./scope { Instance }
 
 // The most that a service can send as one entry.
 pub const max_size = 256 << 10
@@ -41,11 +42,13 @@ fn parse_verb(verb: [u8]) -> Size? {
   Size.of(try (try verb.strip_prefix("log+")).parse_digits(10))
 }
 
-pub fn first_line(header: Header) -> Text {
+// `instance` is the one that the entry's service signed in with.
+pub fn first_line(header: Header, instance: Instance?) -> Text {
   claim if is_harmless(header.logger) { is_one_line(result) }
 
   more = if header.more_lines > 0 { "+{header.more_lines}" } else { "" }
-  "log{more} {header.level.name} {names.show(header.logger)} {printable(header.text)}\n"
+  logger = names.show(header.logger)
+  "log{more} {header.level.name} {logger}{scope.suffix(instance)} {printable(header.text)}\n"
 }
 
 // The bar keeps a line of a stack trace from passing for an entry, or for one of the hub's lines.

@@ -1,13 +1,16 @@
-fn relay(line: [u8]) -> Text { first_line(parse_header(line, "shop")) }
+fn relay(line: [u8]) -> Text { first_line(parse_header(line, "shop"), none) }
 
 expect relay("log warn shop.db slow: 2 s") == "log warn shop.db slow: 2 s\n"
 expect relay("log+2 warn shop a") == "log+2 warn shop a\n"
 expect relay("log+0 warn shop a") == "log warn shop a\n"
 expect relay("log warn shop") == "log warn shop \n"
 expect relay("log warn shop\u{e9} a") fails :bad_name
+expect relay("log warn shop@web-1 a") fails :bad_name
 expect relay("log off shop a") fails :bad_level
 expect relay("log warn shopping a") fails :not_your_logger
 expect relay("log warn * a") fails :not_your_logger
+
+expect first_line(parse_header("log+1 warn * a", ""), "web-1") == "log+1 warn *@web-1 a\n"
 
 test "a line that isn't an entry is refused" {
   expect relay(each("", "log", "log warn", "logs warn shop a")) fails :not_an_entry

@@ -58,7 +58,7 @@ test "any other greeting closes the connection" with scenarios {
     expect_last_reply(
       "e",
       "watch * trace\n",
-      "error begin with: service NAME TOKEN, or: watcher TOKEN\n",
+      "error begin with: service NAME[@INSTANCE] TOKEN, or: watcher TOKEN\n",
     )
     for name in ["shopping", "*"] {
       expect_last_reply(
@@ -985,5 +985,54 @@ test "a shutdown waits only a few seconds for a watcher who isn't reading" with 
     expect since.exit_codes() == [0]
     expect 3000 <= checkpoint().at - since.at <= 4000
     Net.close(stuck)
+  })
+}
+
+test "a greeting's logger is checked first, then its instance, and then its token" with scenarios {
+  with_server(() => {
+    expect send("good", "service shop.db@mail {shop_token}\n") == "ok\nlevels shop.db=off\n"
+    (greeting, reason) = each(
+      ("shop.@ {watcher_token}", "bad logger name"),
+      ("shop@ {watcher_token}", "bad instance name"),
+      ("shop@ {shop_token}", "bad instance name"),
+      ("shop@web-1 {watcher_token}", "bad token"),
+      ("mail@shop {shop_token}", "that token isn't for that name"),
+    )
+    expect_last_reply("bad", "service {greeting}\n", "error {reason}\n")
+  })
+}
+
+test "each entry shows its own connection's instance, even if they're sent at once" with scenarios {
+  with_server(() => {
+    start_watcher("ann", ["watch * info"])
+    suffixes: [Str] = ["", "@web-1", "@web-2"]
+    for suffix in suffixes { _ = start_service("shop{suffix}") }
+    simulate(only: [], () => {
+      _ = tasks.map_index(3, i => {
+        for line in ["log+1 error shop.db {i}\n", "at {i}\n"] {
+          _ = send("shop{suffixes[i]}", line)
+        }
+      })
+    })
+
+    text = receive("ann")
+    expect text.lines().size == 6
+    for i, suffix in suffixes {
+      expect text.contains("log+1 error shop.db{suffix} {i}\n| at {i}\n")
+    }
+  })
+}
+
+test "an instance doesn't count toward an entry's 256 KiB" with scenarios {
+  with_server(() => {
+    start_watcher("ann", ["watch * info"])
+    replica = "shop@{"a".repeat(100)}"
+    _ = start_service(replica)
+    text = "x".repeat(262_144 - "log info shop ".size)
+    expect send(replica, "log info shop {text}\n") == ""
+    expect receive("ann") == "log info {replica} {text}\n"
+    expect send(replica, "log info shop {text}x\n")
+      == "error an entry over 262144 bytes was dropped\n"
+    expect receive("ann") == "dropped 1 info=1\n"
   })
 }

@@ -9,6 +9,7 @@ import ./hub { Hub }
 import ./levels
 import ./name { descends_from }
 import ./replies { Replies }
+import ./scope { Scope }
 
 const write_timeout = 1m
 
@@ -18,7 +19,7 @@ const memory_margin = 16
 
 // Reading and writing are separate tasks, so that new levels don't wait for the end of an entry,
 // and a write that's stuck, or that fails, costs none of the entries that have arrived.
-pub fn serve(edit connection: listener.Connection, service: Str) fails listener.EndReason {
+pub fn serve(edit connection: listener.Connection, service: Scope) fails listener.EndReason {
   socket = connection.socket
   with Replies = replies.new(hub.demand_changed) {
     Replies.add("ok\n")
@@ -36,12 +37,12 @@ pub fn serve(edit connection: listener.Connection, service: Str) fails listener.
 
 // Writes replies and levels until it's canceled, and then returns the rest of the write that it was
 // in. Returns none if the connection broke, or the service stopped reading.
-fn write_levels(socket: net.Conn, service: Str) -> List<u8>? {
+fn write_levels(socket: net.Conn, service: Scope) -> List<u8>? {
   var told = "", seen_version: Int? = none
   while hub.demand_changed.wait_until(forever, () => has_output(seen_version)) {
     // The version is read before anything waits, so a change during the write isn't missed.
     seen_version = Hub.demand_version()
-    wanted = levels.to_line(Hub.levels_for(service))
+    wanted = levels.to_line(Hub.levels_for(service.name))
     var text = Replies.take_all()
     if wanted != told { text.add(wanted) }
     told = wanted
@@ -66,7 +67,7 @@ fn has_output(seen_version: Int?) -> Bool {
 
 // Publishes each entry as it arrives. It returns at a line that isn't one, since there's no telling
 // where the next begins.
-fn read_entries(edit connection: listener.Connection, service: Str) -> listener.EndReason? {
+fn read_entries(edit connection: listener.Connection, service: Scope) -> listener.EndReason? {
   // However much input has arrived, other tasks get to run between any two entries.
   claim before receive_entry(_, _) {
     after receive_entry(_, _) returned _ { tasks.Tasks.sleep called }
@@ -86,14 +87,14 @@ fn read_entries(edit connection: listener.Connection, service: Str) -> listener.
 
 // Reads one entry and publishes it. Nothing is published until the last line is here, so no watcher
 // can get part of an entry.
-fn receive_entry(edit connection: listener.Connection, service: Str) {
+fn receive_entry(edit connection: listener.Connection, service: Scope) {
   // Whatever its size, an entry is published once at most, as the logger and level that it gave.
   claim Hub.publish.calls.size <= 1
   claim before Hub.publish(logger, level, _) {
     last entry.parse_header returned parsed
       and logger == parsed.logger
       and level == parsed.level
-      and descends_from(logger, service)
+      and descends_from(logger, service.name)
   }
 
   // No count can keep watchers in the dark for more than 100,000 lines.
@@ -112,7 +113,7 @@ fn receive_entry(edit connection: listener.Connection, service: Str) {
   }
 
   header = accept_header(first, service)
-  var message = entry.first_line(header), size = first.size
+  var message = entry.first_line(header, service.instance), size = first.size
   for done in 0..header.more_lines {
     // The line break before this line counts too.
     line = read_line_within(edit connection, entry.max_size - size - 1)
@@ -142,8 +143,8 @@ spec fn has_believable_count() -> Bool {
 
 // Parses a first line, and refuses a wild count, which would swallow the entries that follow. The
 // watchers who wanted that entry count it as dropped.
-fn accept_header(line: [u8], service: Str) -> entry.Header {
-  header = entry.parse_header(line, service)
+fn accept_header(line: [u8], service: Scope) -> entry.Header {
+  header = entry.parse_header(line, service.name)
   if header.more_lines > entry.max_more_lines {
     Hub.publish(header.logger, header.level, none)
     fail entry.Mistake.too_many_lines

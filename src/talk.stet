@@ -6,6 +6,7 @@ import server/config
 import server/listener
 import ./hub { Hub }
 import ./name as names
+import ./scope { Scope }
 import ./service
 import ./watcher
 
@@ -23,11 +24,10 @@ pub type ServiceTokens = config.Tokens where it.names().all(name => names.parse(
 
 pub data Access { services: ServiceTokens, watchers: config.Tokens }
 
-type Client = service(name: Text) | watcher
+type Client = service(Scope) | watcher
 
 table Refusal   | message: Str {
-  bad_greeting  | "begin with: service NAME TOKEN, or: watcher TOKEN"
-  bad_name      | "bad logger name"
+  bad_greeting  | "begin with: service NAME[@INSTANCE] TOKEN, or: watcher TOKEN"
   bad_token     | "bad token"
   not_your_name | "that token isn't for that name"
   try_later     | "try later"
@@ -45,7 +45,12 @@ pub fn handle_connection(edit connection: listener.Connection, access: Access) {
   connection.mark_idle()
   greeting = connection.read_line(max_greeting_size).utf8_lossy()
   client = sign_in(connection.socket, greeting, access) catch refusal {
-    return connection.send("error {refusal.message}\n")
+    message = match refusal {
+      Refusal(why) => why.message
+      scope.Mistake(why) => why.message
+    }
+
+    return connection.send("error {message}\n")
   }
 
   // A watcher may only listen, and a service may have nothing to say. TCP keepalive drops a dead
@@ -53,7 +58,7 @@ pub fn handle_connection(edit connection: listener.Connection, access: Access) {
   connection.idle_timeout = forever
   connection.read_timeout = options.idle_timeout
   match client {
-    :service(name) => service.serve(edit connection, name)
+    :service(signed_in) => service.serve(edit connection, signed_in)
     :watcher => watcher.serve(edit connection)
   }
 }
@@ -65,7 +70,7 @@ fn sign_in(socket: net.Conn, greeting: Str, access: Access) -> Client {
       outcome is :valid(holder) and match result {
         :watcher => identical(tokens, access.watchers)
         :service(signed_in) => identical(tokens, access.services)
-          and (holder == "*" or names.descends_from(signed_in, holder))
+          and (holder == "*" or names.descends_from(signed_in.name, holder))
       }
     }
   }
@@ -76,11 +81,11 @@ fn sign_in(socket: net.Conn, greeting: Str, access: Access) -> Client {
       :watcher
     }
     ["service", word, token] => {
-      name = names.parse(word) else fail Refusal.bad_name
+      claimed = scope.parse(word)
       owner = token_owner(socket, token, access.services)
       top = names.parse(owner) else fail Refusal.not_your_name
-      if not names.is_within(name, top) { fail Refusal.not_your_name }
-      :service(name)
+      if not names.is_within(claimed.name, top) { fail Refusal.not_your_name }
+      :service(claimed)
     }
     else => fail Refusal.bad_greeting
   }
