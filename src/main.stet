@@ -9,6 +9,7 @@ import server/listener
 import ./backlog { Capacity }
 import ./hub { Hub }
 import ./name as names
+import ./roster { Roster }
 import ./talk
 
 data Options is cli.Cli {
@@ -25,7 +26,7 @@ fn run(capacity: Capacity) {
     watchers: config.tokens_from_env("WATCHER_TOKENS"),
   }
 
-  with Hub = hub.new(seats_that_fit(capacity), capacity) {
+  with Hub = hub.new(seats_that_fit(capacity), capacity), Roster = roster.new() {
     has_listened = listener.serve(
       address.host,
       address.port,

@@ -1036,3 +1036,74 @@ test "an instance doesn't count toward an entry's 256 KiB" with scenarios {
     expect receive("ann") == "dropped 1 info=1\n"
   })
 }
+
+const four_services: [Str] = ["shop@web-1", "shop@web-2", "shop", "mail@web-2"]
+
+fn start_four_services() {
+  for name in four_services { _ = start_service(name) }
+}
+
+test "a watcher can list the services that could log at or below a logger" with scenarios {
+  with_server(() => {
+    start_watcher("ann")
+    expect send("ann", "services\n") == "services\n"
+    start_four_services()
+    _ = send("twin", "service shop@web-1 {shop_token}\n")
+    _ = start_service("shop.db@web-10")
+    expect_last_reply("refused", "service shop@web-3 {watcher_token}\n", "error bad token\n")
+    expect send("ann", "services\nservices *\n")
+      == "services mail@web-2=1 shop=1 shop@web-1=2 shop@web-2=1 shop.db@web-10=1\n".repeat(2)
+    expect send("ann", "services shop.cart\n") == "services shop=1 shop@web-1=2 shop@web-2=1\n"
+    expect send("ann", "services shpo\n") == "services\n"
+    expect send("ann", "services shop@web-1\n") == "error bad logger name\n"
+
+    close("shop@web-1")
+    expect_last_reply("shop@web-2", "log info shop@web-1 x\n", "error bad logger name\n")
+    expect send("ann", "services shop\n") == "services shop=1 shop@web-1=1 shop.db@web-10=1\n"
+    expect send("ann", "levels\n") == "levels\n"
+    expect_counts("ann", delivered: 0, dropped: 0)
+  })
+}
+
+type Departure = resets | finishes | stalls | miscounts | never_reads
+
+test "a service is listed until its connection ends, however it ends" with scenarios {
+  with_server(() => {
+    start_watcher("ann")
+    _ = start_service("shop@web-1")
+    twin = net.connect("127.0.0.1", scenarios.port)
+    twin.add("service shop@web-1 {shop_token}\n")
+    wait(1h)
+    expect send("ann", "services\n") == "services shop@web-1=2\n"
+    match each(Departure.all) {
+      :resets => net.reset(twin)
+      :finishes => Net.shutdown(twin)
+      :stalls => twin.add("log+1 error shop boom\n")
+      :miscounts => twin.add("log+100001 error shop boom\n")
+      :never_reads => fill_socket_of_shop()
+    }
+
+    _ = receive("shop@web-1")  // This one reads, and so stays.
+    wait(70s)
+    expect send("ann", "services\n") == "services shop@web-1=1\n"
+  })
+}
+
+test "the list is right when services come and go at once" with scenarios {
+  with_server(() => {
+    start_watcher("ann")
+    for i in 0..3 {
+      _ = send("old-{i}", "service shop@web-{i % 2} {shop_token}\n")
+    }
+
+    simulate(only: [], () => {
+      _ = tasks.map_index(3, i => {
+        close("old-{i}")
+        _ = send("new-{i}", "service shop@web-{i % 2 + 1} {shop_token}\n")
+      })
+    })
+
+    wait(1s)
+    expect send("ann", "services\n") == "services shop@web-1=2 shop@web-2=1\n"
+  })
+}

@@ -36,3 +36,10 @@ pub fn Scope.word(self) -> Text { "{names.show(@name)}{suffix(@instance)}" }
 pub fn suffix(instance: Instance?) -> Text {
   if instance is some(word) { "@{word}" } else { "" }
 }
+
+// By logger, and within one logger the plain one first, and then instances in byte order.
+pub fn sorted(scopes: [Scope]) -> List<Scope> {
+  scopes.sorted_by(
+    scope => (scope.name[..], if scope.instance is some(word) { word[..] } else { "" })
+  )
+}

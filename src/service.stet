@@ -9,6 +9,7 @@ import ./hub { Hub }
 import ./levels
 import ./name { descends_from }
 import ./replies { Replies }
+import ./roster { Roster }
 import ./scope { Scope }
 
 const write_timeout = 1m
@@ -17,9 +18,13 @@ const write_timeout = 1m
 // connection's buffer. It waits only if this many times is free, which leaves most for the others.
 const memory_margin = 16
 
+// However the connection ends, even in a panic, the service is no longer listed.
+unique type Listing { id: Int } cleanup Roster.remove(id)
+
 // Reading and writing are separate tasks, so that new levels don't wait for the end of an entry,
 // and a write that's stuck, or that fails, costs none of the entries that have arrived.
 pub fn serve(edit connection: listener.Connection, service: Scope) fails listener.EndReason {
+  _listing = Listing { id: Roster.add(service) }
   socket = connection.socket
   with Replies = replies.new(hub.demand_changed) {
     Replies.add("ok\n")

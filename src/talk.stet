@@ -6,6 +6,7 @@ import server/config
 import server/listener
 import ./hub { Hub }
 import ./name as names
+import ./roster { Roster }
 import ./scope { Scope }
 import ./service
 import ./watcher
@@ -37,6 +38,8 @@ pub fn handle_connection(edit connection: listener.Connection, access: Access) {
   // Only a client who has signed in reaches the shared state, and only a watcher is sent entries.
   claim never uses Hub except [service.serve, watcher.serve]
   claim never uses Hub.take_news except [watcher.serve]
+  claim never uses Roster.add except [service.serve]
+  claim never uses Roster.tally except [watcher.serve]
   claim before watcher.serve(_) { sign_in returned :watcher }
   claim before service.serve(_, served) {
     last sign_in returned client and client == :service(served)

@@ -10,6 +10,7 @@ import ./hub { Hub, News }
 import ./levels { Level, Threshold }
 import ./name as names
 import ./replies { Replies }
+import ./roster { Roster }
 
 const max_line_size = 1024
 
@@ -26,10 +27,14 @@ const write_timeout = 2m
 // However the connection ends, even in a panic, the services stop sending for this watcher.
 unique type Seat { id: WatcherId } cleanup Hub.leave(id)
 
-type Command = choose(name: Text, threshold: Threshold?) | list_choices | show_stats
+type Command =
+  | choose(name: Text, threshold: Threshold?)
+  | list_choices
+  | list_services(logger: Text)
+  | show_stats
 
 table Mistake     | message: Str {
-  unknown_command | "the commands are: watch LOGGER LEVEL, unwatch LOGGER, levels, stats"
+  unknown_command | "the commands are: watch LOGGER LEVEL, unwatch LOGGER, levels, stats, services [LOGGER]"
   bad_name        | "bad logger name"
   bad_level       | "the levels are: trace debug info warn error fatal off"
 }
@@ -175,6 +180,7 @@ fn answer(seat: Seat, line: Str) -> Text {
       "error at most {hub.max_choices} loggers can have a level\n"
     }
     :list_choices => levels.to_line(Hub.choices(seat.id))
+    :list_services(logger) => roster.to_line(Roster.tally(logger))
     :show_stats => {
       // The losses go first, so that the counts agree with all that the watcher has read.
       news = Hub.take_news(seat.id, 0)
@@ -191,6 +197,8 @@ fn parse_command(line: Str) -> Command {
     ["unwatch", name] => :choose(parse_name(name), none)
     ["levels"] => :list_choices
     ["stats"] => :show_stats
+    ["services"] => :list_services("")
+    ["services", name] => :list_services(parse_name(name))
     else => fail Mistake.unknown_command
   }
 }
