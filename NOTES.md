@@ -34,6 +34,7 @@ None.
 - A client may be silent for good between messages, but only for a minute within one, or before its first.
 - A watcher may go two minutes without reading, or without answering. That can disconnect one who reads 1 KB/s (see README.md), or whose network would have come back.
 - A watcher who closes its sending side has left. A watcher's line of over 1024 bytes ends its connection, and so does a command that finds 256 KiB of replies unsent for a second (`error too many unread replies`). In each case its wishes go at once, and it's still sent its replies and the entries that count as delivered.
+- A watcher's 256 KiB of unsent replies grows by the longest `services` reply that it has had, so one long list doesn't end its connection.
 - A watcher who has left may keep its seat until its last write ends.
 - A watcher whose connection breaks, or who is disconnected for not reading, may have part of an entry. The last line then lacks its LF, or there are fewer lines than `log+N` said.
 - At a shutdown, a watcher has about three seconds to read what was waiting for it.

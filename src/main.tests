@@ -1107,3 +1107,34 @@ test "the list is right when services come and go at once" with scenarios {
     expect send("ann", "services\n") == "services shop@web-1=2 shop@web-2=1\n"
   })
 }
+
+test "a list of over 256 KiB comes whole, and doesn't cut off a watcher who is behind"
+    with scenarios {
+  with_server(() => {
+    slow = start_watcher_behind(30)
+    words = List.filled_by(900, i => "{"a".repeat(200)}@{i.zero_pad(100)}")
+    _replicas = words.map(word => {
+      replica = net.connect("127.0.0.1", scenarios.port)
+      replica.add("service {word} {any_service_token}\n")
+      replica
+    })
+
+    wait(5s)
+    slow.add("services\nunwatch shop\n")
+    expect receive("shop") == "levels shop=off\n"
+    wait(5s)
+    (_, text) = tasks.all(() => send_sigterm(), () => read_to_end(slow))
+    expect text.ends_with("x\nbye\n")
+    expect text.contains("x\nservices {words.join("=1 ")}=1 shop=1\nok\n")
+  })
+}
+
+test "a watcher who asks for the list and never reads is hung up on too" with scenarios {
+  with_server(() => {
+    slow = start_watcher_behind(30)
+    slow.add("services\n".repeat(17_000))
+    wait(2s)
+    expect receive("shop") == "levels shop=off\n"
+    expect read_to_end(slow).ends_with("services shop=1\nerror too many unread replies\n")
+  })
+}

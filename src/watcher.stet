@@ -95,15 +95,25 @@ fn follow(edit connection: listener.Connection, seat: Seat) fails listener.EndRe
 
 // Carries out each command as it arrives. It returns if the watcher leaves too many replies unread.
 fn read_commands(edit connection: listener.Connection, seat: Seat) -> listener.EndReason? {
+  // A list of services can be over the limit by itself, so there's room for one besides.
+  var longest_list = 0
   loop {
     connection.mark_idle()
     line = connection.read_line(max_line_size)
-    if not hub.news_for(seat.id).wait_until(1s, () => Replies.size() < max_unsent_replies) {
+    room = max_unsent_replies + longest_list
+    if not hub.news_for(seat.id).wait_until(1s, () => Replies.size() < room) {
       Replies.add("error too many unread replies\n")
       return none
     }
 
-    Replies.add(answer(seat, line.utf8_lossy()))
+    command = parse_command(line.utf8_lossy()) catch mistake {
+      Replies.add("error {mistake.message}\n")
+      continue
+    }
+
+    reply = answer(seat, command)
+    if command is :list_services(_) { longest_list = max(longest_list, reply.size) }
+    Replies.add(reply)
   }
 }
 
@@ -172,8 +182,7 @@ fn stats_line(tally: Tally) -> Text {
   "stats matched={matched} delivered={delivered} waiting={waiting} dropped={dropped}\n"
 }
 
-fn answer(seat: Seat, line: Str) -> Text {
-  command = parse_command(line) catch mistake { return "error {mistake.message}\n" }
+fn answer(seat: Seat, command: Command) -> Text {
   match command {
     :choose(name, threshold) => {
       if Hub.choose(seat.id, name, threshold) { return "ok\n" }
