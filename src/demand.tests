@@ -1,8 +1,15 @@
-fn choices(pairs: [(Str, Str)]) -> Choices {
-  Map.of(pairs, ((name, word)) => (copy name, levels.parse_threshold(word) else panic("a typo")))
+fn choices(pairs: [(Str, Str)]) -> Wish {
+  var all = Wish()
+  for (target, word) in pairs {
+    all.set(scope.parse(target), levels.parse_threshold(word) else panic("a typo"))
+  }
+
+  all
 }
 
-fn Demand.line_for(self, top: Str) -> Text { levels.to_line(@for_service(top)) }
+fn Demand.line_for(self, service: Str) -> Text {
+  levels.to_line(@for_service(scope.parse(service)))
+}
 
 test "with no watchers, a service is asked for nothing" {
   expect Demand().line_for("shop") == "levels shop=off\n"
@@ -12,7 +19,7 @@ test "one watcher's quiet child doesn't hide what another inherits" {
   var demand = Demand()
   demand.set(1, choices([("shop", "debug"), ("shop.db", "off")]))
   expect demand.line_for("shop") == "levels shop=debug shop.db=off\n"
-  demand.set(2, choices([("", "warn")]))
+  demand.set(2, choices([("*", "warn")]))
   expect demand.line_for("shop") == "levels shop=debug shop.db=warn\n"
   demand.set(1, none)
   expect demand.line_for("shop") == "levels shop=warn\n"
@@ -24,5 +31,5 @@ test "a service hears only of its own loggers, and only where they differ from t
   demand.set(2, choices([("shop.db.pool", "error"), ("shop.cart", "info")]))
   expect demand.line_for("shop") == "levels shop=info shop.db=debug\n"
   expect demand.line_for("shop.db.pool") == "levels shop.db.pool=debug\n"
-  expect demand.line_for("") == "levels *=off shop=info shop.db=debug shopping=trace\n"
+  expect demand.line_for("*") == "levels *=off shop=info shop.db=debug shopping=trace\n"
 }

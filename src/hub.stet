@@ -7,6 +7,8 @@ import ./backlog { Backlog, Capacity, Message, PerLevel, Tally, Waiting }
 import ./demand { Demand, WatcherId }
 import ./levels { Choices, Level, Threshold, inherited }
 import ./name { descends_from }
+import ./scope { Instance, Scope }
+import ./wish { Wish, wanted }
 
 pub const max_watchers = 100
 pub const max_choices = 100
@@ -47,7 +49,7 @@ pub type State {
   claim every id: WatcherId { @demand.wishes.has(id) == @backlogs.has(id) }
   claim every id, each in @backlogs { id < @next_id and each.capacity == @capacity }
   claim @backlogs.size <= @seats
-  claim every _, choices in @demand.wishes { choices.size <= max_choices }
+  claim every _, choices in @demand.wishes { choices.size() <= max_choices }
 
   // Services look again only when the version changes, so no wish may change without it.
   claim every method {
@@ -55,11 +57,13 @@ pub type State {
   }
 
 spec fn has_same_choices(before: State, after: State) -> Bool {
-  every id: WatcherId, name: Text { choice(after, id, name) == choice(before, id, name) }
+  every id: WatcherId, name: Text, instance: Instance? {
+    choice(after, id, name, instance) == choice(before, id, name, instance)
+  }
 }
 
-spec fn choice(state: State, id: WatcherId, name: Str) -> Threshold? {
-  (try state.demand.wishes.get(id)).get(name)
+spec fn choice(state: State, id: WatcherId, name: Str, instance: Instance?) -> Threshold? {
+  (try state.demand.wishes.get(id)).get(name, instance)
 }
 
 // What a watcher is to be sent next, and its counts once it has been.
@@ -75,7 +79,7 @@ pub fn State.join(edit self) -> WatcherId? {
   claim (result is none) == (old @backlogs.size == @seats)
   claim if result is some(id) {
     not (old @backlogs).has(id)
-      and @demand.wishes[id].is_empty()
+      and wish.is_empty(@demand.wishes[id])
       and @backlogs[id].matched == 0
       and others_are_untouched(old self, self, id)
   } else {
@@ -86,7 +90,7 @@ pub fn State.join(edit self) -> WatcherId? {
   id = @next_id
   @next_id += 1
   @backlogs[id] = Backlog(@capacity)
-  @demand.set(id, Map())
+  @demand.set(id, Wish())
   id
 }
 
@@ -102,35 +106,36 @@ pub fn State.leave(edit self, id: WatcherId) {
 
 // Forgets all that a watcher chose. Its backlog stays, and so does its place.
 pub fn State.withdraw(edit self, id: WatcherId) {
-  claim @demand.wishes[id].is_empty() and @version > old @version and not @writable.has(id)
+  claim wish.is_empty(@demand.wishes[id]) and @version > old @version and not @writable.has(id)
   claim others_are_untouched(old self, self, id) and identical(@backlogs, old @backlogs)
 
   if not @backlogs.has(id) { no_such_watcher() }
   @set_writable(id, false)
-  @demand.set(id, Map())
+  @demand.set(id, Wish())
   @announce_demand()
 }
 
-// Sets a watcher's threshold for a logger, or with none, has the logger follow its parent again.
-// Returns false if that would be one choice too many.
-pub fn State.choose(edit self, id: WatcherId, name: Str, threshold: Threshold?) -> Bool {
+// Sets a watcher's threshold for a logger, in one instance or in all. With none, it removes that
+// choice. Returns false if that would be one choice too many.
+pub fn State.choose(edit self, id: WatcherId, target: Scope, threshold: Threshold?) -> Bool {
   claim if result {
-    @version > old @version and every each: Text {
-      @demand.wishes[id].get(each)
-        == if each == name { threshold } else { (old @demand).wishes[id].get(each) }
-    }
+    @version > old @version
+      and wish.was_set((old @demand).wishes[id], @demand.wishes[id], target, threshold)
   } else {
-    identical(self, old self) and @demand.wishes[id].size >= max_choices
+    identical(self, old self) and @demand.wishes[id].size() >= max_choices
   }
 
   // Even at the limit, a watcher can always turn down or unset what it has chosen.
-  claim if threshold is none or (old @demand).wishes[id].has(name) { result }
+  claim if threshold is none
+      or (old @demand).wishes[id].get(target.name, target.instance) is not none {
+    result
+  }
 
   claim others_are_untouched(old self, self, id) and identical(@backlogs, old @backlogs)
 
   var choices = @choices(id)
-  if threshold is some(chosen) { choices[name] = chosen } else { choices.swap_remove(name) }
-  if choices.size > max_choices { return false }
+  choices.set(target, threshold)
+  if choices.size() > max_choices { return false }
   @demand.set(id, choices)
   @announce_demand()
   true
@@ -152,32 +157,31 @@ fn State.announce_demand(edit self) {
   demand_changed.wake_all()
 }
 
-pub fn State.choices(self, id: WatcherId) -> Choices {
-  @demand.wishes.get(id) else no_such_watcher()
-}
+pub fn State.choices(self, id: WatcherId) -> Wish { @demand.wishes.get(id) else no_such_watcher() }
 
 fn no_such_watcher() -> never { panic("a watcher acts only between joining and leaving") }
 
 pub fn State.demand_version(self) -> Int { @version }
 
-pub fn State.levels_for(self, service: Str) -> Choices {
+pub fn State.levels_for(self, service: Scope) -> Choices {
   claim every name: Text, level: Level {
-    if descends_from(name, service) {
-      inherited(result, name).allows(level) == demand.is_wanted(@demand.wishes, name, level)
+    if descends_from(name, service.name) {
+      inherited(result, name).allows(level)
+        == demand.is_wanted(@demand.wishes, name, service.instance, level)
     }
   }
 
-  claim every name, _ in result { descends_from(name, service) }
+  claim every name, _ in result { descends_from(name, service.name) }
 
   @demand.for_service(service)
 }
 
 // Offers an entry to each watcher who wants it. It never waits for one. An entry with no message
 // was too large, and they count it as dropped.
-pub fn State.publish(edit self, logger: Str, level: Level, message: Message?) {
+pub fn State.publish(edit self, logger: Str, instance: Instance?, level: Level, message: Message?) {
   claim identical(@demand, old @demand)
   claim every id, before in old @backlogs {
-    if inherited(@demand.wishes[id], logger).allows(level) {
+    if wanted(@demand.wishes[id], logger, instance).allows(level) {
       was_given(before, @backlogs[id], level, message)
     } else {
       identical(@backlogs[id], before)
@@ -186,14 +190,14 @@ pub fn State.publish(edit self, logger: Str, level: Level, message: Message?) {
 
   for id, choices in @demand.wishes {
     invariant every each, before in old @backlogs {
-      if not _rest.has(each) and inherited(@demand.wishes[each], logger).allows(level) {
+      if not _rest.has(each) and wanted(@demand.wishes[each], logger, instance).allows(level) {
         was_given(before, @backlogs[each], level, message)
       } else {
         identical(@backlogs[each], before)
       }
     }
 
-    if not levels.threshold(choices, logger).allows(level) { continue }
+    if not choices.threshold(logger, instance).allows(level) { continue }
     edit waiting = @backlogs[id]
     if not waiting.has_news() { news_for(id).wake_all() }
     if message is some(whole) { waiting.offer(level, whole) } else { waiting.miss(level) }

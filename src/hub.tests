@@ -1,26 +1,31 @@
 // Runs the hub beside a plain model of SPEC.md, which calls none of the hub's rules.
 
 const loggers: List<Text> = ["", "a", "a.b", "a.b.c", "a.bc", "ab", "ab.c"]
+const instances: List<Text> = ["", "w", "w.1"]  // The first stands for none.
 const model_capacity = 700
 const off = 6
 
 type Seat = Int where 0 <= it < 3
 type Logger = Int where 0 <= it < 7
+type Replica = Int where 0 <= it < 3
 type Rank = Int where 0 <= it < 6
 
 type Step =
-  | watch(Seat, Logger, Rank)
-  | silence(Seat, Logger)
-  | unwatch(Seat, Logger)
+  | watch(Seat, Logger, Replica, Rank)
+  | silence(Seat, Logger, Replica)
+  | unwatch(Seat, Logger, Replica)
   | withdraw(Seat)
   | reconnect(Seat)
-  | log(Logger, Rank, size: u8)
-  | log_too_large(Logger, Rank)
+  | log(Logger, Replica, Rank, size: u8)
+  | log_too_large(Logger, Replica, Rank)
   | read(Seat, enough: u8)
+
+// By logger and instance.
+type Ranks = Map<(Text, Text), Int>
 
 type ModelWatcher {
   id: WatcherId,
-  ranks: Map<Text, Int> = Map(),
+  ranks: Ranks = Map(),
   waiting: List<(Int, Text)> = [],
   untold: PerLevel = [0; 6],
   matched: Int = 0,
@@ -30,10 +35,14 @@ type ModelWatcher {
 
 fn is_under(logger: Str, top: Str) -> Bool { top == "" or "{logger}.".starts_with("{top}.") }
 
-// The rank that's set at the longest name above the logger.
-fn rank_at(ranks: Map<Text, Int>, logger: Str) -> Int {
-  above = ranks.keys().filter(top => is_under(logger, top))
-  ranks[above.max_by(top => top.size) else return off]
+// The rank that's set at the longest name above the logger. At one name, the instance's wins.
+fn rank_at(ranks: Ranks, logger: Str, instance: Str) -> Int {
+  above = ranks.keys().filter(key => is_under(logger, key.0) and (key.1 == "" or key.1 == instance))
+  ranks[above.max_by(key => (key.0.size, key.1.size)) else return off]
+}
+
+fn scope_at(at: Logger, replica: Replica) -> Scope {
+  Scope { name: loggers[at], instance: Instance.of(instances[replica]) }
 }
 
 fn ModelWatcher.lose(edit self, rank: Int) {
@@ -41,8 +50,8 @@ fn ModelWatcher.lose(edit self, rank: Int) {
   @dropped += 1
 }
 
-fn ModelWatcher.see(edit self, logger: Str, rank: Int, text: Text?) {
-  if rank < rank_at(@ranks, logger) { return }
+fn ModelWatcher.see(edit self, logger: Str, instance: Str, rank: Int, text: Text?) {
+  if rank < rank_at(@ranks, logger, instance) { return }
   @matched += 1
   @waiting.push((rank, text else return @lose(rank)))
   while @waiting.sum(entry => entry.1.size + 128) > model_capacity {
@@ -65,16 +74,25 @@ fn ModelWatcher.expect_news(edit self, news: News, enough: Int) {
 }
 
 // Reads the levels as a service would, and compares them with what each watcher wants.
-fn expect_exact_levels(state: State, watchers: [ModelWatcher]) {
+fn expect_exact_levels(state: State, watchers: [ModelWatcher], instance: Str) {
   for service in loggers {
-    var told = Map<Text, Int>()
-    for name, threshold in state.levels_for(service) {
+    var told: Ranks = Map()
+    for name, threshold in state.levels_for(Scope {
+      name: service,
+      instance: Instance.of(instance),
+    }) {
       expect is_under(name, service)
-      told[name] = if threshold is :least(level) { Int(level) } else { off }
+      told[(name, "")] = if threshold is :least(level) { Int(level) } else { off }
+    }
+
+    // No item but the service's own could be left out.
+    for key, rank in told {
+      expect key.0 == service or rank_at(told.filter((other, _) => other != key), key.0, "") != rank
     }
 
     for logger in loggers.filter(logger => is_under(logger, service)) {
-      expect rank_at(told, logger) == watchers.map(each => rank_at(each.ranks, logger)).min()
+      expect rank_at(told, logger, "")
+        == watchers.map(each => rank_at(each.ranks, logger, instance)).min()
     }
   }
 }
@@ -85,17 +103,17 @@ fn connect(edit state: State) -> ModelWatcher {
 
 fn take_step(edit state: State, edit watchers: List<ModelWatcher>, step: Step, number: Int) {
   match step {
-    :watch(seat, at, rank) => {
-      expect state.choose(watchers[seat].id, loggers[at], :least(Level.all[rank]))
-      watchers[seat].ranks[loggers[at]] = rank
+    :watch(seat, at, replica, rank) => {
+      expect state.choose(watchers[seat].id, scope_at(at, replica), :least(Level.all[rank]))
+      watchers[seat].ranks[(loggers[at], instances[replica])] = rank
     }
-    :silence(seat, at) => {
-      expect state.choose(watchers[seat].id, loggers[at], :off)
-      watchers[seat].ranks[loggers[at]] = off
+    :silence(seat, at, replica) => {
+      expect state.choose(watchers[seat].id, scope_at(at, replica), :off)
+      watchers[seat].ranks[(loggers[at], instances[replica])] = off
     }
-    :unwatch(seat, at) => {
-      expect state.choose(watchers[seat].id, loggers[at], none)
-      watchers[seat].ranks.swap_remove(loggers[at])
+    :unwatch(seat, at, replica) => {
+      expect state.choose(watchers[seat].id, scope_at(at, replica), none)
+      watchers[seat].ranks.swap_remove((loggers[at], instances[replica]))
     }
     :withdraw(seat) => {
       state.withdraw(watchers[seat].id)
@@ -105,14 +123,14 @@ fn take_step(edit state: State, edit watchers: List<ModelWatcher>, step: Step, n
       state.leave(watchers[seat].id)
       watchers[seat] = connect(edit state)
     }
-    :log(at, rank, size) => {
+    :log(at, replica, rank, size) => {
       text = "{number}".pad_end(size)
-      state.publish(loggers[at], Level.all[rank], Frozen.of(text))
-      for edit each in watchers { each.see(loggers[at], rank, text) }
+      state.publish(loggers[at], Instance.of(instances[replica]), Level.all[rank], Frozen.of(text))
+      for edit each in watchers { each.see(loggers[at], instances[replica], rank, text) }
     }
-    :log_too_large(at, rank) => {
-      state.publish(loggers[at], Level.all[rank], none)
-      for edit each in watchers { each.see(loggers[at], rank, none) }
+    :log_too_large(at, replica, rank) => {
+      state.publish(loggers[at], Instance.of(instances[replica]), Level.all[rank], none)
+      for edit each in watchers { each.see(loggers[at], instances[replica], rank, none) }
     }
     :read(seat, enough) => {
       news = state.take_news(watchers[seat].id, enough)
@@ -126,10 +144,10 @@ test "the hub agrees with a plain model" (steps: List<Step>) {
   for _ in 0..3 { watchers.push(connect(edit state)) }
 
   // One watcher starts out wanting a lot, so that short runs fill a backlog too.
-  take_step(edit state, edit watchers, :watch(0, 1, 0), 0)
+  take_step(edit state, edit watchers, :watch(0, 1, 0, 0), 0)
   for number, step in steps {
     take_step(edit state, edit watchers, step, number)
-    expect_exact_levels(state, watchers)
+    for instance in instances { expect_exact_levels(state, watchers, instance) }
     for each in watchers {
       expect state.has_news(each.id) == (each.waiting.size + each.untold.sum() > 0)
     }

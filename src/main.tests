@@ -1138,3 +1138,154 @@ test "a watcher who asks for the list and never reads is hung up on too" with sc
     expect read_to_end(slow).ends_with("services shop=1\nerror too many unread replies\n")
   })
 }
+
+// The last line that each of the four services has been sent since it last read, or "" if none.
+fn last_lines() -> List<Text> {
+  four_services.map(name => copy (receive(name).lines().last() else ""))
+}
+
+test "a watcher can turn on one replica's detail, and gets no other's" with scenarios {
+  with_server(() => {
+    start_four_services()
+    start_watcher("ann", ["watch * warn"])
+    expect last_lines()
+      == ["levels shop=warn", "levels shop=warn", "levels shop=warn", "levels mail=warn"]
+    expect send("ann", "watch shop.db@web-2 debug\n") == "ok\n"
+    expect last_lines() == ["", "levels shop=warn shop.db=debug", "", ""]
+
+    for name in four_services[..3] { expect send(name, "log debug shop.db.pool 3 idle\n") == "" }
+    expect receive("ann") == "log debug shop.db.pool@web-2 3 idle\n"
+    _ = send("shop@web-1", "log+1 error shop.cart boom\nat pay()\n")
+    expect receive("ann") == "log+1 error shop.cart@web-1 boom\n| at pay()\n"
+    _ = send("shop", "log warn shop slow\n")
+    expect receive("ann") == "log warn shop slow\n"
+    expect_counts("ann", delivered: 3, dropped: 0)
+  })
+}
+
+test "the nearest name decides, and at one name the instance's choice does" with scenarios {
+  with_server(() => {
+    start_four_services()
+    start_watcher("ann", [
+      "watch * warn",
+      "watch *@web-2 debug",
+      "watch shop.db error",
+      "watch shop.db@web-1 off",
+    ])
+    expect last_lines() == [
+      "levels shop=warn shop.db=off",
+      "levels shop=debug shop.db=error",
+      "levels shop=warn shop.db=error",
+      "levels mail=debug",
+    ]
+    expect send("ann", "unwatch shop.db\n") == "ok\n"
+    expect last_lines() == ["", "levels shop=debug", "levels shop=warn", ""]
+    expect send("ann", "levels\n") == "levels *=warn *@web-2=debug shop.db@web-1=off\n"
+    expect send("ann", "unwatch *@web-2\n") == "ok\n"
+    expect last_lines() == ["", "levels shop=warn", "", "levels mail=warn"]
+  })
+}
+
+test "a replica that one watcher has turned off still sends what another wants" with scenarios {
+  with_server(() => {
+    start_four_services()
+    start_watcher("ann", ["watch shop debug", "watch shop@web-1 off"])
+    start_watcher("bob", ["watch shop.db error"])
+    expect last_lines()
+      == ["levels shop=off shop.db=error", "levels shop=debug", "levels shop=debug", ""]
+    _ = send("shop@web-1", "log error shop.db x\n")
+    expect receive("bob") == "log error shop.db@web-1 x\n"
+    expect_counts("ann", delivered: 0, dropped: 0)
+    close("bob")
+    expect last_lines() == ["levels shop=off", "", "", ""]
+  })
+}
+
+test "a choice waits for its instance, and applies to no other that looks like it" with scenarios {
+  with_server(() => {
+    start_four_services()
+    start_watcher("ann", ["watch shop@web-9 debug"])
+    expect last_lines() == ["", "", "", ""]
+    expect start_service("shop@web-9") == "levels shop=debug\n"
+    close("shop@web-9")
+    expect start_service("shop@web-9") == "levels shop=debug\n"
+    for name in ["shop@Web-9", "shop@web-9.eu"] {
+      expect start_service(name) == "levels shop=off\n"
+    }
+
+    close("ann")
+    expect receive("shop@web-9") == "levels shop=off\n"
+  })
+}
+
+test "a replica's entry that's over a limit is counted by just those who watch it" with scenarios {
+  with_server(() => {
+    start_watcher("ann", ["watch shop@web-1 warn"])
+    start_watcher("bob", ["watch shop warn", "watch shop@web-1 off"])
+    _ = start_service("shop@web-1")
+    large = "x".repeat(256 << 10)
+    for entry in ["log warn shop {large}", "log+1 warn shop a\n{large}", "log+100001 warn shop a"] {
+      expect send("shop@web-1", "{entry}\n").starts_with("error an entry ")
+      expect receive("ann") == "dropped 1 warn=1\n"
+    }
+
+    expect_counts("bob", delivered: 0, dropped: 0)
+  })
+}
+
+test "a command's logger is checked first, then its instance, and then its level" with scenarios {
+  with_server(() => {
+    start_watcher("ann", ["watch shop@a info"])
+    for command in [
+      "watch shop@ debug",
+      "watch shop@* debug",
+      "unwatch shop@a@b",
+      "watch shop@a=b loud",
+      "watch shop@{"a".repeat(101)} debug",
+    ] {
+      expect send("ann", "{command}\n") == "error bad instance name\n"
+    }
+
+    for command in ["watch @web-1 debug", "watch shop.@ debug"] {
+      expect send("ann", "{command}\n") == "error bad logger name\n"
+    }
+
+    expect send("ann", "watch shop@a loud\n").starts_with("error the levels are: ")
+    expect send("ann", "services shop mail\n")
+      == "error the commands are: watch LOGGER[@INSTANCE] LEVEL, unwatch LOGGER[@INSTANCE], levels, stats, services [LOGGER]\n"
+    expect send("ann", "levels\n") == "levels shop@a=info\n"
+  })
+}
+
+test "each choice for an instance counts as one of a watcher's 100" with scenarios {
+  with_server(() => {
+    start_watcher("ann")
+    commands = List.filled_by(100, i => "watch shop@web-{i + 1} info\n")
+    expect send("ann", commands.join("")) == "ok\n".repeat(100)
+    for target in ["shop", "shop.db@web-1", "shop@web-101"] {
+      expect send("ann", "watch {target} info\n") == "error at most 100 loggers can have a level\n"
+    }
+
+    expect send("ann", "watch shop@web-7 off\n") == "ok\n"
+    expect send("ann", "levels\n")
+      .starts_with("levels shop@web-1=info shop@web-10=info shop@web-100=info shop@web-11=info ")
+    expect send("ann", "unwatch shop@web-7\nwatch shop info\n") == "ok\nok\n"
+  })
+}
+
+test "each replica ends up with the right levels when watchers act at once" with scenarios {
+  with_server(() => {
+    start_four_services()
+    for i in 0..3 { start_watcher("watcher-{i}", ["watch *@web-{2 - i} trace"]) }
+    simulate(only: [], () => {
+      _ = tasks.map_index(3, i => {
+        if i == 0 { return close("watcher-0") }
+        expect send("watcher-{i}", "unwatch *@web-{2 - i}\nwatch shop.n{i}@web-{i} info\n")
+          == "ok\nok\n"
+      })
+    })
+
+    expect last_lines()
+      == ["levels shop=off shop.n1=info", "levels shop=off shop.n2=info", "", "levels mail=off"]
+  })
+}

@@ -47,7 +47,7 @@ fn write_levels(socket: net.Conn, service: Scope) -> List<u8>? {
   while hub.demand_changed.wait_until(forever, () => has_output(seen_version)) {
     // The version is read before anything waits, so a change during the write isn't missed.
     seen_version = Hub.demand_version()
-    wanted = levels.to_line(Hub.levels_for(service.name))
+    wanted = levels.to_line(Hub.levels_for(service))
     var text = Replies.take_all()
     if wanted != told { text.add(wanted) }
     told = wanted
@@ -95,11 +95,12 @@ fn read_entries(edit connection: listener.Connection, service: Scope) -> listene
 fn receive_entry(edit connection: listener.Connection, service: Scope) {
   // Whatever its size, an entry is published once at most, as the logger and level that it gave.
   claim Hub.publish.calls.size <= 1
-  claim before Hub.publish(logger, level, _) {
+  claim before Hub.publish(logger, instance, level, _) {
     last entry.parse_header returned parsed
       and logger == parsed.logger
       and level == parsed.level
       and descends_from(logger, service.name)
+      and instance == service.instance
   }
 
   // No count can keep watchers in the dark for more than 100,000 lines.
@@ -114,22 +115,26 @@ fn receive_entry(edit connection: listener.Connection, service: Scope) {
   first = connection.read_line(entry.max_size) catch :too_long {
     start = copy connection.buffered().first_items(entry.max_size)
     header = accept_header(start, service)
-    return drop_entry(edit connection, header, unread_lines: header.more_lines + 1)
+    return drop_entry(edit connection, service, header, unread_lines: header.more_lines + 1)
   }
 
   header = accept_header(first, service)
   var message = entry.first_line(header, service.instance), size = first.size
   for done in 0..header.more_lines {
     // The line break before this line counts too.
-    line = read_line_within(edit connection, entry.max_size - size - 1)
-      else return drop_entry(edit connection, header, unread_lines: header.more_lines - done)
+    line = read_line_within(edit connection, entry.max_size - size - 1) else return drop_entry(
+      edit connection,
+      service,
+      header,
+      unread_lines: header.more_lines - done,
+    )
 
     size += 1 + line.size
     message.add(entry.later_line(line))
   }
 
   let_writes_catch_up(message.size)
-  Hub.publish(header.logger, header.level, Frozen.of(message))
+  Hub.publish(header.logger, service.instance, header.level, Frozen.of(message))
 }
 
 // Many services can overfill a backlog with one entry each, so a turn after each isn't enough. This
@@ -151,7 +156,7 @@ spec fn has_believable_count() -> Bool {
 fn accept_header(line: [u8], service: Scope) -> entry.Header {
   header = entry.parse_header(line, service.name)
   if header.more_lines > entry.max_more_lines {
-    Hub.publish(header.logger, header.level, none)
+    Hub.publish(header.logger, service.instance, header.level, none)
     fail entry.Mistake.too_many_lines
   }
 
@@ -165,11 +170,16 @@ fn read_line_within(edit connection: listener.Connection, room: Int) -> List<u8>
 }
 
 // Skips the rest of an entry that's too large. The watchers who wanted it count it as dropped.
-fn drop_entry(edit connection: listener.Connection, header: entry.Header, unread_lines: Int) {
-  claim before Hub.publish(_, _, message) { message is none }
+fn drop_entry(
+  edit connection: listener.Connection,
+  service: Scope,
+  header: entry.Header,
+  unread_lines: Int,
+) {
+  claim before Hub.publish(_, _, _, message) { message is none }
   claim if succeeds { Hub.publish called }
 
   for _ in 0..unread_lines { connection.skip_line() }
-  Hub.publish(header.logger, header.level, none)
+  Hub.publish(header.logger, service.instance, header.level, none)
   Replies.add("error an entry over {entry.max_size} bytes was dropped\n")
 }

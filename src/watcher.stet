@@ -11,6 +11,7 @@ import ./levels { Level, Threshold }
 import ./name as names
 import ./replies { Replies }
 import ./roster { Roster }
+import ./scope { Scope }
 
 const max_line_size = 1024
 
@@ -28,14 +29,13 @@ const write_timeout = 2m
 unique type Seat { id: WatcherId } cleanup Hub.leave(id)
 
 type Command =
-  | choose(name: Text, threshold: Threshold?)
+  | choose(target: Scope, threshold: Threshold?)
   | list_choices
   | list_services(logger: Text)
   | show_stats
 
 table Mistake     | message: Str {
-  unknown_command | "the commands are: watch LOGGER LEVEL, unwatch LOGGER, levels, stats, services [LOGGER]"
-  bad_name        | "bad logger name"
+  unknown_command | "the commands are: watch LOGGER[@INSTANCE] LEVEL, unwatch LOGGER[@INSTANCE], levels, stats, services [LOGGER]"
   bad_level       | "the levels are: trace debug info warn error fatal off"
 }
 
@@ -107,7 +107,12 @@ fn read_commands(edit connection: listener.Connection, seat: Seat) -> listener.E
     }
 
     command = parse_command(line.utf8_lossy()) catch mistake {
-      Replies.add("error {mistake.message}\n")
+      message = match mistake {
+        Mistake(why) => why.message
+        scope.Mistake(why) => why.message
+      }
+
+      Replies.add("error {message}\n")
       continue
     }
 
@@ -184,11 +189,11 @@ fn stats_line(tally: Tally) -> Text {
 
 fn answer(seat: Seat, command: Command) -> Text {
   match command {
-    :choose(name, threshold) => {
-      if Hub.choose(seat.id, name, threshold) { return "ok\n" }
+    :choose(target, threshold) => {
+      if Hub.choose(seat.id, target, threshold) { return "ok\n" }
       "error at most {hub.max_choices} loggers can have a level\n"
     }
-    :list_choices => levels.to_line(Hub.choices(seat.id))
+    :list_choices => Hub.choices(seat.id).to_line()
     :list_services(logger) => roster.to_line(Roster.tally(logger))
     :show_stats => {
       // The losses go first, so that the counts agree with all that the watcher has read.
@@ -200,16 +205,14 @@ fn answer(seat: Seat, command: Command) -> Text {
 
 fn parse_command(line: Str) -> Command {
   match line.words().list() {
-    ["watch", name, level] => {
-      :choose(parse_name(name), levels.parse_threshold(level) else fail Mistake.bad_level)
+    ["watch", word, level] => {
+      :choose(scope.parse(word), levels.parse_threshold(level) else fail Mistake.bad_level)
     }
-    ["unwatch", name] => :choose(parse_name(name), none)
+    ["unwatch", word] => :choose(scope.parse(word), none)
     ["levels"] => :list_choices
     ["stats"] => :show_stats
     ["services"] => :list_services("")
-    ["services", name] => :list_services(parse_name(name))
+    ["services", name] => :list_services(names.parse(name) else fail scope.Mistake.bad_name)
     else => fail Mistake.unknown_command
   }
 }
-
-fn parse_name(word: Str) -> Str { names.parse(word) else fail Mistake.bad_name }

@@ -1,0 +1,105 @@
+// All that one watcher has chosen: for every service, and for single instances.
+must only panic explicitly
+
+import ./levels { Choices, Threshold, inherited }
+import ./name as names { descends_from }
+import ./scope { Instance, Scope }
+
+pub type Wish { plain: Choices = Map(), by_instance: Map<Instance, Choices> = Map() }
+  // An instance is forgotten with its last choice, so the limit on choices bounds the memory.
+  claim every _, choices in @by_instance { not choices.is_empty() }
+
+pub fn Wish.new() -> Wish { Wish {} }
+
+pub fn Wish.get(self, name: Str, instance: Instance?) -> Threshold? {
+  if instance is some(word) { (try @by_instance.get(word)).get(name) } else { @plain.get(name) }
+}
+
+pub spec fn is_empty(wish: Wish) -> Bool {
+  every name: Text, instance: Instance? { wish.get(name, instance) is none }
+}
+
+// How many choices it has.
+pub fn Wish.size(self) -> Int {
+  @plain.size + @by_instance.values().sum(choices => choices.size)
+}
+
+// Sets one choice, or with none, removes it.
+pub fn Wish.set(edit self, target: Scope, threshold: Threshold?) {
+  claim was_set(old self, self, target, threshold)
+
+  instance = target.instance else return set_choice(edit @plain, target.name, threshold)
+  var choices = @by_instance.swap_remove(instance) else Map()
+  set_choice(edit choices, target.name, threshold)
+  if not choices.is_empty() { @by_instance[instance] = choices }
+}
+
+fn set_choice(edit choices: Choices, name: Str, threshold: Threshold?) {
+  if threshold is some(chosen) { choices[name] = chosen } else { choices.swap_remove(name) }
+}
+
+// Whether `after` is `before` with just that one choice set or removed.
+pub spec fn was_set(before: Wish, after: Wish, target: Scope, threshold: Threshold?) -> Bool {
+  every name: Text, instance: Instance? {
+    after.get(name, instance)
+      == if name == target.name and instance == target.instance {
+        threshold
+      } else {
+        before.get(name, instance)
+      }
+  }
+}
+
+// The watcher's threshold for an entry. From its logger up, the first choice that's found decides,
+// and at each name the instance's comes before the plain one.
+pub spec fn wanted(wish: Wish, name: Str, instance: Instance?) -> Threshold {
+  decreases name.size
+
+  if wish.get(name, instance) is some(chosen) { return chosen }
+  if wish.get(name, none) is some(chosen) { return chosen }
+  if name.is_empty() { :off } else { wanted(wish, names.parent(name), instance) }
+}
+
+pub fn Wish.threshold(self, name: Str, instance: Instance?) -> Threshold {
+  claim result == wanted(self, name, instance)
+
+  own = @choices_for(instance) else return levels.threshold(@plain, name)
+  var ancestor = name
+  loop {
+    if own.get(ancestor) is some(chosen) { return chosen }
+    if @plain.get(ancestor) is some(chosen) { return chosen }
+    if ancestor.is_empty() { return :off }
+    ancestor = names.parent(ancestor)
+  }
+}
+
+fn Wish.choices_for(self, instance: Instance?) -> read Choices? { @by_instance.get(try instance) }
+
+pub fn Wish.singles_out(self, instance: Instance?) -> Bool { @choices_for(instance) is not none }
+
+// What it wants of one service, as thresholds by logger alone.
+pub fn Wish.for_service(self, service: Scope) -> Choices {
+  claim every name: Text {
+    if descends_from(name, service.name) {
+      inherited(result, name) == wanted(self, name, service.instance)
+    }
+  }
+
+  own = @choices_for(service.instance) else return levels.subtree(@plain, service.name)
+  var merged = copy @plain
+  for name, chosen in own { merged[name] = chosen }
+  levels.subtree(merged, service.name)
+}
+
+// The line that lists its choices, such as `levels *=warn *@web-2=debug shop.db@web-1=off`.
+pub fn Wish.to_line(self) -> Text {
+  var all = Map<Scope, Threshold>()
+  for name, chosen in @plain { all[Scope { name }] = chosen }
+  for instance, choices in @by_instance {
+    for name, chosen in choices { all[Scope { name, instance }] = chosen }
+  }
+
+  var line = "levels"
+  for target in scope.sorted(all.keys()) { line.add(" {target.word()}={all[target].word()}") }
+  line + "\n"
+}
