@@ -4,7 +4,7 @@ must only panic explicitly
 import ./levels { Choices, Level, inherited }
 import ./name { descends_from }
 import ./scope { Instance, Scope }
-import ./union
+import ./union { Union }
 import ./wish { Wish, wanted }
 
 pub type WatcherId = Int
@@ -12,6 +12,7 @@ pub type Wishes = Map<WatcherId, Wish>
 
 pub type Demand {
   pub readonly wishes: Wishes = Map(),
+  plain: Union = Union(),  // Counts the choices that name no instance.
   // The most detail that any watcher wants at each name, from a service that none has singled out.
   combined: Choices = Map(),
 }
@@ -41,16 +42,11 @@ pub fn Demand.set(edit self, id: WatcherId, choices: Wish?) {
     other == id or identical(@wishes.get(other), (old @wishes).get(other))
   }
 
-  if choices is some(chosen) { @wishes[id] = chosen } else { @wishes.swap_remove(id) }
-  @combined = combine(@wishes, Scope { name: "" })
-}
-
-fn combine(wishes: Wishes, service: Scope) -> Choices {
-  claim every name: Text {
-    if descends_from(name, service.name) { is_exact(result, wishes, name, service.instance) }
-  }
-
-  union.of(wishes.map((_, wish) => wish.for_service(service)))
+  before = @wishes.swap_remove(id) else Wish()
+  after = choices else Wish()
+  if choices is not none { @wishes[id] = after }
+  @plain.replace(before.plain, after.plain)
+  @combined = @plain.to_choices()
 }
 
 // What to tell a service.
@@ -65,9 +61,16 @@ pub fn Demand.for_service(self, service: Scope) -> Choices {
   // It hears only of its own loggers.
   claim every name, _ in result { descends_from(name, service.name) }
 
-  if @wishes.any((_, wish) => wish.singles_out(service.instance)) {
-    return levels.subtree(combine(@wishes, service), service.name)
+  if not @wishes.any((_, wish) => wish.singles_out(service.instance)) {
+    return levels.subtree(@combined, service.name)
   }
 
-  levels.subtree(@combined, service.name)
+  var own = @plain.around(service.name)
+  for _, wish in @wishes {
+    if wish.singles_out(service.instance) {
+      own.replace(wish.plain, wish.for_instance(service.instance))
+    }
+  }
+
+  levels.subtree(own.to_choices(), service.name)
 }

@@ -63,3 +63,6 @@ pub fn is_within(name: Str, top: Str) -> Bool {
 
   ancestor == top
 }
+
+// Whether one is the other, or below it.
+pub fn are_related(a: Str, b: Str) -> Bool { is_within(a, b) or is_within(b, a) }

@@ -2,10 +2,10 @@
 must only panic explicitly
 
 import ./levels { Choices, Threshold, inherited }
-import ./name as names { descends_from }
+import ./name as names
 import ./scope { Instance, Scope }
 
-pub type Wish { plain: Choices = Map(), by_instance: Map<Instance, Choices> = Map() }
+pub type Wish { pub readonly plain: Choices = Map(), by_instance: Map<Instance, Choices> = Map() }
   // An instance is forgotten with its last choice, so the limit on choices bounds the memory.
   claim every _, choices in @by_instance { not choices.is_empty() }
 
@@ -77,18 +77,16 @@ fn Wish.choices_for(self, instance: Instance?) -> read Choices? { @by_instance.g
 
 pub fn Wish.singles_out(self, instance: Instance?) -> Bool { @choices_for(instance) is not none }
 
-// What it wants of one service, as thresholds by logger alone.
-pub fn Wish.for_service(self, service: Scope) -> Choices {
-  claim every name: Text {
-    if descends_from(name, service.name) {
-      inherited(result, name) == wanted(self, name, service.instance)
-    }
+// What it wants of one instance, as thresholds by logger alone.
+pub fn Wish.for_instance(self, instance: Instance?) -> Choices {
+  claim every name: Text { inherited(result, name) == wanted(self, name, instance) }
+
+  var merged = copy @plain
+  if @choices_for(instance) is some(own) {
+    for name, chosen in own { merged[name] = chosen }
   }
 
-  own = @choices_for(service.instance) else return levels.subtree(@plain, service.name)
-  var merged = copy @plain
-  for name, chosen in own { merged[name] = chosen }
-  levels.subtree(merged, service.name)
+  merged
 }
 
 // The line that lists its choices, such as `levels *=warn *@web-2=debug shop.db@web-1=off`.
