@@ -3,26 +3,13 @@
 
     stet build && PROGRAM=tmp/main PORT=7070 slow/vanished_watcher.py
 """
-import ctypes
 import pathlib
-import socket
-import struct
 import sys
 import threading
 import time
 
 sys.path.insert(0, str(pathlib.Path(__file__).parent.parent / "test"))
-from load import running_hub, service, watcher
-
-SO_ATTACH_FILTER = 26
-DROP_EVERY_PACKET = ctypes.create_string_buffer(struct.pack("HBBI", 6, 0, 0, 0))  # BPF's `ret #0`
-
-
-def vanish(client):
-    """Has this one socket ignore all that it's sent, as a laptop does once its lid is shut."""
-    program = struct.pack("HP", 1, ctypes.addressof(DROP_EVERY_PACKET))
-    client.socket.setsockopt(socket.SOL_SOCKET, SO_ATTACH_FILTER, program)
-
+from load import running_hub, service, vanish, watcher
 
 # How many entries a logger gets in each second.
 traffic = {

@@ -1,9 +1,11 @@
 #!/usr/bin/env python3
 """Runs the built hub, for what a simulation can't show: real sockets, floods and memory."""
 import contextlib
+import ctypes
 import fcntl
 import os
 import socket
+import struct
 import subprocess
 import threading
 import time
@@ -13,6 +15,8 @@ SERVICE_TOKEN = "service-0123456789abcdef"
 WATCHER_TOKEN = "watcher-0123456789abcdef"
 TRACE = [b"\tat frame %d\n" % i for i in range(20)]
 SIOCOUTQNSD = 0x894B  # Asks Linux how many bytes a socket has yet to send.
+SO_ATTACH_FILTER = 26
+DROP_EVERY_PACKET = ctypes.create_string_buffer(struct.pack("HBBI", 6, 0, 0, 0))  # BPF's `ret #0`
 
 
 class Client:
@@ -48,6 +52,12 @@ def send_all(client, entries):
     """Returns once the hub has handled the entries, which it has when it refuses the next line."""
     client.socket.sendall(entries)
     assert client.ask("end").startswith(b"error expected: log")
+
+
+def vanish(client):
+    """Has this one socket ignore all that it's sent, as a laptop does once its lid is shut."""
+    program = struct.pack("HP", 1, ctypes.addressof(DROP_EVERY_PACKET))
+    client.socket.setsockopt(socket.SOL_SOCKET, SO_ATTACH_FILTER, program)
 
 
 @contextlib.contextmanager
@@ -284,6 +294,45 @@ def the_most_watchers_set_the_most_loggers(_hub):
     assert shop.lines.readline().count(b"=debug") == 9_900
 
 
+def start_replicas():
+    return {number: service(f"shop@web-{number}") for number in range(1, 901)}
+
+
+def change_for_all(client, command, replicas):
+    """Returns the next line that each replica gets, which has to come within a second."""
+    start = time.monotonic()
+    assert client.ask(command) == b"ok\n"
+    lines = {number: replica.lines.readline() for number, replica in replicas.items()}
+    assert time.monotonic() - start < 1
+    return lines
+
+
+def a_change_soon_reaches_900_replicas(_hub):
+    replicas = start_replicas()
+    ann, *_others = (
+        watcher(*(f"watch shop.db@web-{20 * i + j} debug" for j in range(1, 21))) for i in range(20)
+    )
+    for number in range(1, 401):
+        assert replicas[number].lines.readline() == b"levels shop=off shop.db=debug\n"
+    assert ann.ask("watch shop.cart@web-900 trace") == b"ok\n"
+    assert replicas[900].lines.readline() == b"levels shop=off shop.cart=trace\n"
+
+    for number, line in change_for_all(ann, "watch * warn", replicas).items():
+        own = b" shop.db=debug" if number <= 400 else b" shop.cart=trace" if number == 900 else b""
+        assert line == b"levels shop=warn" + own + b"\n"
+    assert fields(ann.ask("services")) == {f"shop@web-{number}": 1 for number in replicas}
+
+
+def the_most_watchers_single_out_every_replica(_hub):
+    plain = [f"watch shop.n{j} debug" for j in range(90)]
+    ann, *_others = (
+        watcher(*plain, *(f"watch shop.db@web-{9 * i + j} info" for j in range(1, 10)))
+        for i in range(100)
+    )
+    for line in change_for_all(ann, "watch * warn", start_replicas()).values():
+        assert line.startswith(b"levels shop=warn shop.db=info ") and line.count(b"=debug") == 90
+
+
 checks = [
     (a_flood_costs_a_slow_watcher_only_debug_entries, "256M"),
     (a_watcher_can_turn_a_flood_off, "256M"),
@@ -296,6 +345,8 @@ checks = [
     (a_watcher_can_come_back_while_the_others_are_behind, "128M"),
     (the_number_of_seats_never_changes, "128M"),
     (the_most_watchers_set_the_most_loggers, "2G"),
+    (a_change_soon_reaches_900_replicas, "2G"),
+    (the_most_watchers_single_out_every_replica, "2G"),
 ]
 
 if __name__ == "__main__":
