@@ -45,6 +45,11 @@ fn parse_verb(verb: [u8]) -> Size? {
 // `instance` is the one that the entry's service signed in with.
 pub fn first_line(header: Header, instance: Instance?) -> Text {
   claim if is_harmless(header.logger) { is_one_line(result) }
+  claim if instance is some(word) {
+    result.ends_with(" {names.show(header.logger)}@{word} {printable(header.text)}\n")
+  } else {
+    result.ends_with(" {names.show(header.logger)} {printable(header.text)}\n")
+  }
 
   more = if header.more_lines > 0 { "+{header.more_lines}" } else { "" }
   logger = names.show(header.logger)

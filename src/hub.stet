@@ -49,7 +49,7 @@ pub type State {
   claim every id: WatcherId { @demand.wishes.has(id) == @backlogs.has(id) }
   claim every id, each in @backlogs { id < @next_id and each.capacity == @capacity }
   claim @backlogs.size <= @seats
-  claim every _, choices in @demand.wishes { choices.size() <= max_choices }
+  claim every _, choices in @demand.wishes { choices.size <= max_choices }
 
   // Services look again only when the version changes, so no wish may change without it.
   claim every method {
@@ -122,7 +122,25 @@ pub fn State.choose(edit self, id: WatcherId, target: Scope, threshold: Threshol
     @version > old @version
       and wish.was_set((old @demand).wishes[id], @demand.wishes[id], target, threshold)
   } else {
-    identical(self, old self) and @demand.wishes[id].size() >= max_choices
+    identical(self, old self) and @demand.wishes[id].size >= max_choices
+  }
+
+  // A choice for one instance changes nothing that's wanted of another, or of a service with none.
+  claim every logger: Text, other: Instance? {
+    if target.instance is not none and other != target.instance {
+      wanted(@demand.wishes[id], logger, other) == wanted((old @demand).wishes[id], logger, other)
+    }
+  } by {
+    if result {
+      wish.others_are_unaffected(
+        (old @demand).wishes[id],
+        @demand.wishes[id],
+        target,
+        threshold,
+        logger,
+        other,
+      )
+    }
   }
 
   // Even at the limit, a watcher can always turn down or unset what it has chosen.
@@ -135,7 +153,7 @@ pub fn State.choose(edit self, id: WatcherId, target: Scope, threshold: Threshol
 
   var choices = @choices(id)
   choices.set(target, threshold)
-  if choices.size() > max_choices { return false }
+  if choices.size > max_choices { return false }
   @demand.set(id, choices)
   @announce_demand()
   true

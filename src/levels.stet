@@ -38,6 +38,7 @@ pub type Choices = Map<Text, Threshold>
 // A logger has the threshold that was set for it, or else its parent's. The root's is off.
 pub spec fn inherited(choices: Choices, name: Str) -> Threshold {
   decreases name.size
+  claim if choices.is_empty() { result is :off }
 
   choices.get(name) else if name.is_empty() { :off } else { inherited(choices, names.parent(name)) }
 }

@@ -50,6 +50,7 @@ pub fn parent(name: Str) -> Str {
 
 pub spec fn descends_from(name: Str, top: Str) -> Bool {
   decreases name.size
+  claim if top.is_empty() { result }
 
   name == top or (name.size > top.size and descends_from(parent(name), top))
 }
@@ -63,6 +64,3 @@ pub fn is_within(name: Str, top: Str) -> Bool {
 
   ancestor == top
 }
-
-// Whether one is the other, or below it.
-pub fn are_related(a: Str, b: Str) -> Bool { is_within(a, b) or is_within(b, a) }

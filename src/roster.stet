@@ -47,7 +47,9 @@ pub fn Connected.tally(self, logger: Str) -> Map<Scope, Int> {
 
   var counts = Map<Scope, Int>()
   for _, service in @services {
-    if names.are_related(service.name, logger) { counts.increment(service) }
+    if names.is_within(service.name, logger) or names.is_within(logger, service.name) {
+      counts.increment(service)
+    }
   }
 
   counts

@@ -103,6 +103,15 @@ fn receive_entry(edit connection: listener.Connection, service: Scope) {
       and instance == service.instance
   }
 
+  // It shows the instance that its connection signed in with.
+  claim before Hub.publish(_, _, _, published) {
+    if published is some(whole) {
+      last entry.first_line(_, shown) returned line
+        and shown == service.instance
+        and whole.starts_with(line)
+    }
+  }
+
   // No count can keep watchers in the dark for more than 100,000 lines.
   claim before read_line_within(_, _) { has_believable_count() }
   claim before listener.Connection.skip_line(_) { has_believable_count() }

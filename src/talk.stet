@@ -78,6 +78,11 @@ fn sign_in(socket: net.Conn, greeting: Str, access: Access) -> Client {
     }
   }
 
+  // A service is known by just what its greeting gave.
+  claim if succeeds and result is :service(signed_in) {
+    signed_in.word() == greeting.words().list()[1]
+  }
+
   match greeting.words().list() {
     ["watcher", token] => {
       _ = token_owner(socket, token, access.watchers)

@@ -8,7 +8,7 @@ test "counting gives the same answer as asking every watcher, and leaves nothing
   all = watchers.map(pairs => Map.of(pairs, ((at, chosen)) => (copy loggers[at], chosen)))
   var union = Union()
   for choices in all { union.replace(Map(), choices) }
-  merged = union.to_choices()
+  merged = union.to_choices("", Union())
   for name in loggers {
     for level in Level.all {
       expect levels.threshold(merged, name).allows(level)
@@ -17,5 +17,5 @@ test "counting gives the same answer as asking every watcher, and leaves nothing
   }
 
   for choices in all { union.replace(choices, Map()) }
-  expect union.changes.is_empty()
+  expect union.is_empty()
 }

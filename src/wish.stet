@@ -5,7 +5,13 @@ import ./levels { Choices, Threshold, inherited }
 import ./name as names
 import ./scope { Instance, Scope }
 
-pub type Wish { pub readonly plain: Choices = Map(), by_instance: Map<Instance, Choices> = Map() }
+pub type Wish {
+  pub readonly plain: Choices = Map(),
+  by_instance: Map<Instance, Choices> = Map(),
+  pub readonly size: Size = 0,
+}
+  claim @size == @plain.size + @by_instance.values().sum(choices => choices.size)
+
   // An instance is forgotten with its last choice, so the limit on choices bounds the memory.
   claim every _, choices in @by_instance { not choices.is_empty() }
 
@@ -19,15 +25,12 @@ pub spec fn is_empty(wish: Wish) -> Bool {
   every name: Text, instance: Instance? { wish.get(name, instance) is none }
 }
 
-// How many choices it has.
-pub fn Wish.size(self) -> Int {
-  @plain.size + @by_instance.values().sum(choices => choices.size)
-}
-
 // Sets one choice, or with none, removes it.
 pub fn Wish.set(edit self, target: Scope, threshold: Threshold?) {
   claim was_set(old self, self, target, threshold)
 
+  if @get(target.name, target.instance) is not none { @size -= 1 }
+  if threshold is not none { @size += 1 }
   instance = target.instance else return set_choice(edit @plain, target.name, threshold)
   var choices = @by_instance.swap_remove(instance) else Map()
   set_choice(edit choices, target.name, threshold)
@@ -63,6 +66,7 @@ pub spec fn wanted(wish: Wish, name: Str, instance: Instance?) -> Threshold {
 pub fn Wish.threshold(self, name: Str, instance: Instance?) -> Threshold {
   claim result == wanted(self, name, instance)
 
+  proof plain_applies(self, instance)
   own = @choices_for(instance) else return levels.threshold(@plain, name)
   var ancestor = name
   loop {
@@ -83,10 +87,63 @@ pub fn Wish.for_instance(self, instance: Instance?) -> Choices {
 
   var merged = copy @plain
   if @choices_for(instance) is some(own) {
-    for name, chosen in own { merged[name] = chosen }
+    for name, chosen in own {
+      invariant every each: Text {
+        merged.get(each)
+          == if own.has(each) and not _rest.has(each) { own.get(each) } else { @plain.get(each) }
+      }
+
+      merged[name] = chosen
+    }
+  }
+
+  prove every name: Text { inherited(merged, name) == wanted(self, name, instance) } by {
+    merging_is_enough(self, merged, name, instance)
   }
 
   merged
+}
+
+proof fn merging_is_enough(wish: Wish, merged: Choices, name: Str, instance: Instance?) {
+  require every each: Text {
+    merged.get(each) == (wish.get(each, instance) else wish.get(each, none))
+  }
+
+  decreases name.size
+  claim inherited(merged, name) == wanted(wish, name, instance)
+
+  if not name.is_empty() {
+    merging_is_enough(wish, merged, names.parent(name), instance)
+  }
+}
+
+// A service that isn't singled out, as one with no instance never is, follows the plain choices.
+pub proof fn plain_applies(wish: Wish, instance: Instance?) {
+  claim every name: Text {
+    wish.singles_out(instance) or wanted(wish, name, instance) == inherited(wish.plain, name)
+  } by {
+    if not wish.singles_out(instance) { merging_is_enough(wish, wish.plain, name, instance) }
+  }
+}
+
+// A choice for one instance never changes what's wanted of another, or of a service with none.
+pub proof fn others_are_unaffected(
+  before: Wish,
+  after: Wish,
+  target: Scope,
+  threshold: Threshold?,
+  name: Str,
+  other: Instance?,
+) {
+  require was_set(before, after, target, threshold)
+  decreases name.size
+  claim if target.instance is not none and other != target.instance {
+    wanted(after, name, other) == wanted(before, name, other)
+  }
+
+  if not name.is_empty() {
+    others_are_unaffected(before, after, target, threshold, names.parent(name), other)
+  }
 }
 
 // The line that lists its choices, such as `levels *=warn *@web-2=debug shop.db@web-1=off`.
