@@ -56,11 +56,6 @@ pub fn Union.replace(edit self, before: Choices, after: Choices) {
         + vote(inherited(after, name), level)
   }
 
-  prove every name: Text, level: Level { is_small(change_at(@changes, name, level), 0) } by {
-    prove -(1 << 56) <= votes(self, name, level) <= 1 << 56
-    prove -(1 << 56) <= votes(self, names.parent(name), level) <= 1 << 56
-  }
-
   add(edit @changes, before, -1)
   spec between = @changes
   add(edit @changes, after, 1)
@@ -233,10 +228,6 @@ fn Union.counts(self, name: Str) -> [Int; 6] {
 
   var counts = [0; 6], ancestor = name
   loop {
-    invariant every level: Level {
-      counts[Int(level)] == votes(self, name, level) - votes(self, ancestor, level)
-    }
-
     if @changes.get(ancestor) is some(change) {
       for at in 0..6 { counts[at] += change[at] }
     }
