@@ -1,7 +1,7 @@
 # Notes
 
 ## Open questions about the spec
-None.
+- **Should a vanished service be dropped after two minutes, as a watcher is?** The ticket only asks how long it can stay listed, so no limit was added, and that's about 20 minutes (see README.md). A limit would also cut off a service whose network would have come back.
 
 ## Rules that must always hold
 1. A service is asked for exactly the detail that some connected watcher wants from it: no less, no more, and nothing for a watcher who has gone.
@@ -35,6 +35,7 @@ None.
 - A watcher may go two minutes without reading, or without answering. That can disconnect one who reads 1 KB/s (see README.md), or whose network would have come back.
 - A watcher who closes its sending side has left. A watcher's line of over 1024 bytes ends its connection, and so does a command that finds 256 KiB of replies unsent for a second (`error too many unread replies`). In each case its wishes go at once, and it's still sent its replies and the entries that count as delivered.
 - A watcher's 256 KiB of unsent replies grows by the longest `services` reply that it has had, so one long list doesn't end its connection.
+- A service that has finished, or made a mistake, stays listed until the hub's last write to it ends.
 - A watcher who has left may keep its seat until its last write ends.
 - A watcher whose connection breaks, or who is disconnected for not reading, may have part of an entry. The last line then lacks its LF, or there are fewer lines than `log+N` said.
 - At a shutdown, a watcher has about three seconds to read what was waiting for it.
