@@ -1,19 +1,21 @@
 # Notes
 
 ## Open questions about the spec
-- **Should a vanished service be dropped after two minutes, as a watcher is?** The ticket only asks how long it can stay listed, so no limit was added, and that's about 20 minutes (see README.md). A limit would also cut off a service whose network would have come back.
+None.
 
 ## Rules that must always hold
 1. A service is asked for exactly the detail that some connected watcher wants from it: no less, no more, and nothing for a watcher who has gone.
 2. I get the entries that I asked for and no others, in the order that they reached the hub. A logger for which I chose nothing follows its parent.
-3. If I fall behind, I never lose an entry while a less severe one is kept for me. I lose nothing until a new entry doesn't fit, and then the least severe go first, until the rest fit. The new entry takes its turn with them, so a large one can push others out and then be dropped itself. The one exception is an entry over the limit on size or on lines.
+3. If I fall behind or pause, I never lose an entry while a less severe one is kept for me. I lose nothing until a new entry doesn't fit, and then the least severe go first, until the rest fit. The new entry takes its turn with them, so a large one can push others out and then be dropped itself. The one exception is an entry over the limit on size or on lines.
 4. A stack trace reaches me whole or not at all.
 5. My delivered, waiting and dropped entries add up to those that matched, and I'm told of each dropped one once.
-6. A slow watcher holds up no service and no other watcher, and can't fill the hub's memory.
+6. A slow or paused watcher holds up no service and no other watcher, and can't fill the hub's memory.
 7. If the hub starts, every name in SERVICE_TOKENS is one that a service can sign in under.
-8. A burst from the services costs me nothing if I read as fast as the hub can write, which means that my connection takes each write at once. The one exception is a burst that's too large for the hub's memory, where I'm told of what I lose.
+8. A burst from the services costs me nothing if I read as fast as the hub can write, which means that I'm not paused and my connection takes each write at once. The one exception is a burst that's too large for the hub's memory, where I'm told of what I lose.
 9. A choice for one instance never changes what a service with another instance, or none, is asked for, or which of its entries match for me.
 10. Each entry shows exactly the instance that its connection signed in with.
+11. From the `ok` to my `pause` until the `ok` to my `resume`, or a shutdown, I get no entry.
+12. Pausing and resuming never change which entries match for me, the order that they come in, or what any service is asked for.
 
 ## Other rules
 - There's one tree of logger names. A service signs in at a name in it, such as `shop`, and logs at or below that name.
@@ -28,14 +30,17 @@
 - Several services can sign in under one name. Those with the same instance, or with none, are told the same levels, and watchers can't tell their entries apart.
 - An entry counts against a backlog as the bytes that the watcher would be sent, with any `@INSTANCE`, plus 128.
 - A `dropped` line counts the losses since the last one. It comes ahead of the waiting entries, so it doesn't mark where the gaps are.
+- During a pause, a `dropped` line comes only ahead of a `stats` reply that counts it. Otherwise it waits until the pause ends.
+- What's on its way at a `pause` is the entries that count as delivered. All the others are held, so a `pause` straight after a `resume` may let few or none through.
 - Bytes that aren't UTF-8, and characters that a terminal would act on (but not tabs), reach watchers as U+FFFD.
 - The limit on the N of `log+N` applies even if the first line is itself over the size limit. A line with any other mistake gets that mistake's error, and counts for nothing. An N over 2^56 is such a mistake.
 - An entry that its service never finishes is neither delivered nor counted, unless its N is over the limit. Whole entries that have reached the hub are published even if their service has gone since.
 - A client may be silent for good between messages, but only for a minute within one, or before its first.
-- A watcher may go two minutes without reading, or without answering. That can disconnect one who reads 1 KB/s (see README.md), or whose network would have come back.
+- A watcher may go two minutes without reading, or without answering. That can disconnect one who reads 1 KB/s (see README.md), or whose network would have come back. A paused watcher still has to read its replies, and what was on its way.
 - A watcher who closes its sending side has left. A watcher's line of over 1024 bytes ends its connection, and so does a command that finds 256 KiB of replies unsent for a second (`error too many unread replies`). In each case its wishes go at once, and it's still sent its replies and the entries that count as delivered.
 - A watcher's 256 KiB of unsent replies grows by the longest `services` reply that it has had, so one long list doesn't end its connection.
 - A service that has finished, or made a mistake, stays listed until the hub's last write to it ends.
+- The hub sets no time limit of its own for a vanished service, since one whose network comes back may have entries that a watcher wants.
 - A watcher who has left may keep its seat until its last write ends.
 - A watcher whose connection breaks, or who is disconnected for not reading, may have part of an entry. The last line then lacks its LF, or there are fewer lines than `log+N` said.
 - At a shutdown, a watcher has about three seconds to read what was waiting for it.
