@@ -32,6 +32,7 @@ pub shared port Hub = State {
   publish,
   has_news,
   take_news,
+  set_paused,
   set_writable,
   owes_a_write,
 }
@@ -44,10 +45,14 @@ pub type State {
   version: Size = 0,  // Counts the changes to `demand`.
   next_id: Size = 0,
   writable: Set<WatcherId> = Set(),  // the watchers whose connections take all that they're sent
+  paused: Set<WatcherId> = Set(),
 }
   // Only the watchers who are here have a say in what services send.
   claim every id: WatcherId { @demand.wishes.has(id) == @backlogs.has(id) }
   claim every id, each in @backlogs { id < @next_id and each.capacity == @capacity }
+  claim every id: WatcherId {
+    if @paused.has(id) { @backlogs.has(id) }
+  }
   claim @backlogs.size <= @seats
   claim every _, choices in @demand.wishes { choices.size <= max_choices }
 
@@ -81,6 +86,7 @@ pub fn State.join(edit self) -> WatcherId? {
     not (old @backlogs).has(id)
       and wish.is_empty(@demand.wishes[id])
       and @backlogs[id].matched == 0
+      and not @paused.has(id)
       and others_are_untouched(old self, self, id)
   } else {
     identical(self, old self)
@@ -99,6 +105,7 @@ pub fn State.leave(edit self, id: WatcherId) {
   claim others_are_untouched(old self, self, id)
 
   @set_writable(id, false)
+  @paused.swap_remove(id)
   @backlogs.swap_remove(id)
   @demand.set(id, none)
   @announce_demand()
@@ -150,6 +157,7 @@ pub fn State.choose(edit self, id: WatcherId, target: Scope, threshold: Threshol
   }
 
   claim others_are_untouched(old self, self, id) and identical(@backlogs, old @backlogs)
+  claim identical(@paused, old @paused)
 
   var choices = @choices(id)
   choices.set(target, threshold)
@@ -164,6 +172,7 @@ spec fn others_are_untouched(before: State, after: State, id: WatcherId) -> Bool
     if other != id {
       identical(after.backlogs.get(other), before.backlogs.get(other))
         and identical(after.demand.wishes.get(other), before.demand.wishes.get(other))
+        and after.paused.has(other) == before.paused.has(other)
     }
   }
 }
@@ -197,7 +206,7 @@ pub fn State.levels_for(self, service: Scope) -> Choices {
 // Offers an entry to each watcher who wants it. It never waits for one. An entry with no message
 // was too large, and they count it as dropped.
 pub fn State.publish(edit self, logger: Str, instance: Instance?, level: Level, message: Message?) {
-  claim identical(@demand, old @demand)
+  claim identical(@demand, old @demand) and identical(@paused, old @paused)
   claim every id, before in old @backlogs {
     if wanted(@demand.wishes[id], logger, instance).allows(level) {
       was_given(before, @backlogs[id], level, message)
@@ -232,19 +241,29 @@ spec fn was_given(before: Backlog, after: Backlog, level: Level, message: Messag
   }
 }
 
+// Whether there's anything to send the watcher unasked.
 pub fn State.has_news(self, id: WatcherId) -> Bool {
-  claim result
-    == (@backlogs[id].lanes.any(lane => not lane.is_empty()) or @backlogs[id].unreported.sum() > 0)
+  claim if @paused.has(id) {
+    not result
+  } else {
+    result
+      == (@backlogs[id].lanes.any(lane => not lane.is_empty())
+        or @backlogs[id].unreported.sum() > 0)
+  }
 
-  (@backlogs.get(id) else no_such_watcher()).has_news()
+  (@backlogs.get(id) else no_such_watcher()).has_news() and not @paused.has(id)
 }
 
 // Takes the losses that the watcher hasn't been told of, and its oldest entries. It stops once
-// those come to `enough` bytes.
+// those come to `enough` bytes. A paused watcher's entries all go on waiting.
 pub fn State.take_news(edit self, id: WatcherId, enough: Size) -> News {
   // It's sent the oldest of its waiting entries, whole and in order, and the rest go on waiting.
   claim backlog.were_taken((old @backlogs)[id], @backlogs[id], result.entries)
-  claim backlog.is_batch(result.entries, enough, result.tally.waiting)
+  claim if @paused.has(id) {
+    result.entries.is_empty()
+  } else {
+    backlog.is_batch(result.entries, enough, result.tally.waiting)
+  }
 
   // The counts add up, and they go up by just what the watcher is sent.
   claim result.tally.matched == result.tally.delivered + result.tally.waiting + result.tally.dropped
@@ -255,19 +274,35 @@ pub fn State.take_news(edit self, id: WatcherId, enough: Size) -> News {
   claim result.drops == (old @backlogs)[id].unreported
   claim @backlogs[id].reported == result.tally.dropped
 
-  claim if enough > 0 and result.tally.waiting > 0 { not result.entries.is_empty() }
+  claim if not @paused.has(id) and enough > 0 and result.tally.waiting > 0 {
+    not result.entries.is_empty()
+  }
+
+  claim identical(@paused, old @paused)
   claim identical(@demand, old @demand) and others_are_untouched(old self, self, id)
 
   edit waiting = @backlogs.get(id) else no_such_watcher()
-  entries = waiting.deliver_batch(enough)
+  entries = waiting.deliver_batch(if @paused.has(id) { 0 } else { enough })
   drops = waiting.report_drops()
   tally = waiting.tally()
   @release_services()
   News { drops, entries, tally }
 }
 
+pub fn State.set_paused(edit self, id: WatcherId, is_paused: Bool) {
+  claim @paused.has(id) == is_paused and others_are_untouched(old self, self, id)
+
+  // Nothing else changes: not what's waiting, nor what matches, nor what services are asked for.
+  claim identical(self, State { ..old self, paused: @paused })
+
+  if not @backlogs.has(id) { no_such_watcher() }
+  if is_paused { @paused.add(id) } else { @paused.swap_remove(id) }
+  news_for(id).wake_all()
+  @release_services()
+}
+
 pub fn State.set_writable(edit self, id: WatcherId, is_writable: Bool) {
-  claim @writable.has(id) == is_writable
+  claim @writable.has(id) == is_writable and identical(@paused, old @paused)
 
   if is_writable { @writable.add(id) } else { @writable.swap_remove(id) }
   @release_services()
@@ -276,18 +311,18 @@ pub fn State.set_writable(edit self, id: WatcherId, is_writable: Bool) {
 // Whether entries are piling up for a watcher only because the hub hasn't got round to writing
 // them. An eighth of a backlog counts, which leaves room for the largest entry.
 pub fn State.owes_a_write(self) -> Bool {
-  // Services never wait for a watcher whose connection is full, or who has gone.
+  // Services never wait for a watcher whose connection is full, or who has paused or gone.
   claim if result {
-    any id, each in @backlogs { @writable.has(id) and each.used > 0 }
+    any id, each in @backlogs { @writable.has(id) and not @paused.has(id) and each.used > 0 }
   }
 
   // Otherwise, each watcher who keeps up has most of its backlog free.
   claim result or every id, each in @backlogs {
-    if @writable.has(id) { each.used <= @capacity / 2 }
+    if @writable.has(id) and not @paused.has(id) { each.used <= @capacity / 2 }
   }
 
   for id, each in @backlogs {
-    if each.used > @capacity / 8 and @writable.has(id) { return true }
+    if each.used > @capacity / 8 and @writable.has(id) and not @paused.has(id) { return true }
   }
 
   false

@@ -14,6 +14,7 @@ type Step =
   | watch(Seat, Logger, Replica, Rank)
   | silence(Seat, Logger, Replica)
   | unwatch(Seat, Logger, Replica)
+  | set_paused(Seat, Bool)
   | withdraw(Seat)
   | reconnect(Seat)
   | log(Logger, Replica, Rank, size: u8)
@@ -26,6 +27,7 @@ type Ranks = Map<(Text, Text), Int>
 type ModelWatcher {
   id: WatcherId,
   ranks: Ranks = Map(),
+  is_paused: Bool = false,
   waiting: List<(Int, Text)> = [],
   untold: PerLevel = [0; 6],
   matched: Int = 0,
@@ -62,7 +64,7 @@ fn ModelWatcher.see(edit self, logger: Str, instance: Str, rank: Int, text: Text
 
 fn ModelWatcher.expect_news(edit self, news: News, enough: Int) {
   var texts = List<Text>()
-  while texts.sum(text => text.size) < enough and not @waiting.is_empty() {
+  while not @is_paused and texts.sum(text => text.size) < enough and not @waiting.is_empty() {
     texts.push(@waiting.remove(0).1)
     @delivered += 1
   }
@@ -115,6 +117,10 @@ fn take_step(edit state: State, edit watchers: List<ModelWatcher>, step: Step, n
       expect state.choose(watchers[seat].id, scope_at(at, replica), none)
       watchers[seat].ranks.swap_remove((loggers[at], instances[replica]))
     }
+    :set_paused(seat, is_paused) => {
+      state.set_paused(watchers[seat].id, is_paused)
+      watchers[seat].is_paused = is_paused
+    }
     :withdraw(seat) => {
       state.withdraw(watchers[seat].id)
       watchers[seat].ranks = Map()
@@ -149,8 +155,13 @@ test "the hub agrees with a plain model" (steps: List<Step>) {
     take_step(edit state, edit watchers, step, number)
     for instance in instances { expect_exact_levels(state, watchers, instance) }
     for each in watchers {
-      expect state.has_news(each.id) == (each.waiting.size + each.untold.sum() > 0)
+      expect state.has_news(each.id)
+        == (not each.is_paused and each.waiting.size + each.untold.sum() > 0)
     }
+  }
+
+  for seat in 0..3 {
+    take_step(edit state, edit watchers, :set_paused(seat, false), 0)
   }
 
   for edit each in watchers { each.expect_news(state.take_news(each.id, 1000), 1000) }
