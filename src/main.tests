@@ -1233,6 +1233,8 @@ test "a replica's entry that's over a limit is counted by just those who watch i
   })
 }
 
+const usage_error = "error the commands are: watch LOGGER[@INSTANCE] LEVEL, unwatch LOGGER[@INSTANCE], levels, stats, services [LOGGER], pause, resume\n"
+
 test "a command's logger is checked first, then its instance, and then its level" with scenarios {
   with_server(() => {
     start_watcher("ann", ["watch shop@a info"])
@@ -1251,8 +1253,7 @@ test "a command's logger is checked first, then its instance, and then its level
     }
 
     expect send("ann", "watch shop@a loud\n").starts_with("error the levels are: ")
-    expect send("ann", "services shop mail\n")
-      == "error the commands are: watch LOGGER[@INSTANCE] LEVEL, unwatch LOGGER[@INSTANCE], levels, stats, services [LOGGER]\n"
+    expect send("ann", "services shop mail\n") == usage_error
     expect send("ann", "levels\n") == "levels shop@a=info\n"
   })
 }
@@ -1287,5 +1288,95 @@ test "each replica ends up with the right levels when watchers act at once" with
 
     expect last_lines()
       == ["levels shop=off shop.n1=info", "levels shop=off shop.n2=info", "", "levels mail=off"]
+  })
+}
+
+const web_1 = "shop@web-1"
+
+fn start_web_1_and_ann() {
+  _ = start_service(web_1)
+  start_watcher("ann", ["watch shop info"])
+  expect receive(web_1) == "levels shop=info\n"
+}
+
+test "entries wait during a pause, and come in order after it" with scenarios {
+  with_server(() => {
+    start_web_1_and_ann()
+    expect send("ann", "pause\n") == "ok\n"
+    expect send(web_1, "log info shop one\nlog+1 error shop.cart boom\nat pay()\n") == ""
+    expect send(web_1, "log debug shop unwanted\n") == ""
+    expect receive("ann") == ""
+    expect send("ann", "stats\n") == "stats matched=2 delivered=0 waiting=2 dropped=0\n"
+    expect send("ann", "resume\n")
+      == "ok\nlog info shop@web-1 one\nlog+1 error shop.cart@web-1 boom\n| at pay()\n"
+    expect send(web_1, "log warn shop two\n") == ""
+    expect receive("ann") == "log warn shop@web-1 two\n"
+    expect_counts("ann", delivered: 3, dropped: 0)
+    expect receive(web_1) == ""
+  })
+}
+
+test "other commands work during a pause, and don't end it" with scenarios {
+  with_server(() => {
+    start_web_1_and_ann()
+    expect send("ann", "pause\n") == "ok\n"
+    expect send(web_1, "log info shop.cart one\n") == ""
+    expect send("ann", "unwatch shop\n") == "ok\n"
+    expect receive(web_1) == "levels shop=off\n"
+    expect send("ann", "watch shop.db@web-1 debug\n") == "ok\n"
+    expect receive(web_1) == "levels shop=off shop.db=debug\n"
+    expect send(web_1, "log info shop.cart two\nlog debug shop.db three\n") == ""
+    expect send("ann", "levels\n") == "levels shop.db@web-1=debug\n"
+    expect send("ann", "services\n") == "services shop@web-1=1\n"
+    expect send("ann", "resume\n")
+      == "ok\nlog info shop.cart@web-1 one\nlog debug shop.db@web-1 three\n"
+  })
+}
+
+test "pause and resume can be repeated, and take no argument" with scenarios {
+  with_server(() => {
+    start_web_1_and_ann()
+    expect send("ann", "resume\npause\npause\n") == "ok\nok\nok\n"
+    _ = send(web_1, "log info shop one\n")
+    expect send("ann", "resume now\n") == usage_error
+    expect send("ann", "resume\n") == "ok\nlog info shop@web-1 one\n"
+    expect send("ann", "pause 10\n") == usage_error
+    _ = send(web_1, "log info shop two\n")
+    expect receive("ann") == "log info shop@web-1 two\n"
+  })
+}
+
+test "a pause is one connection's, and one who leaves during it gets no entry" with scenarios {
+  with_server(() => {
+    _ = start_service(web_1)
+    ann = net.connect("127.0.0.1", scenarios.port)
+    ann.add("watcher {watcher_token}\nwatch shop info\npause\n")
+    expect receive(web_1) == "levels shop=info\n"
+    start_watcher("bob", ["watch shop warn"])
+    expect send(web_1, "log warn shop one\n") == ""
+    expect receive("bob") == "log warn shop@web-1 one\n"
+    Net.shutdown(ann)
+    expect receive(web_1) == "levels shop=warn\n"
+    expect read_to_end(ann) == "ok\nok\nok\n"
+  })
+}
+
+test "a pause can last as long as the watcher likes" with scenarios {
+  with_server(() => {
+    start_web_1_and_ann()
+    expect send("ann", "pause\n") == "ok\n"
+    _ = send(web_1, "log info shop one\n")
+    wait(each(5m, 2h))
+    expect send("ann", "resume\n") == "ok\nlog info shop@web-1 one\n"
+  })
+}
+
+test "a shutdown ends a pause, even if a command is half typed" with scenarios {
+  with_server(() => {
+    start_web_1_and_ann()
+    expect send("ann", "pause\n{each("", "resu")}") == "ok\n"
+    _ = send(web_1, "log error shop last\n")
+    send_sigterm()
+    expect_last_reply("ann", "", "log error shop@web-1 last\nbye\n")
   })
 }

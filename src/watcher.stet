@@ -33,9 +33,11 @@ type Command =
   | list_choices
   | list_services(logger: Text)
   | show_stats
+  | pause
+  | resume
 
 table Mistake     | message: Str {
-  unknown_command | "the commands are: watch LOGGER[@INSTANCE] LEVEL, unwatch LOGGER[@INSTANCE], levels, stats, services [LOGGER]"
+  unknown_command | "the commands are: watch LOGGER[@INSTANCE] LEVEL, unwatch LOGGER[@INSTANCE], levels, stats, services [LOGGER], pause, resume"
   bad_level       | "the levels are: trace debug info warn error fatal off"
 }
 
@@ -85,8 +87,9 @@ fn follow(edit connection: listener.Connection, seat: Seat) fails listener.EndRe
   var last = unsent else fail :aborted
   last.extend(Replies.take_all())
 
-  // At a shutdown, what's still waiting goes out now, ahead of the goodbye.
+  // A shutdown ends any pause, and what's still waiting goes out now, ahead of the goodbye.
   if reason is :draining {
+    Hub.set_paused(seat.id, false)
     last.extend(news_text(Hub.take_news(seat.id, hub.backlog_capacity)))
   }
 
@@ -128,7 +131,8 @@ fn write_news(socket: net.Conn, seat: Seat) -> List<u8>? {
   Hub.set_writable(seat.id, true)
   while hub.news_for(seat.id).wait_until(forever, () => has_output(seat)) {
     // A `stats` reply counts the entries that were taken before it, so replies go first.
-    text = Replies.take_all() + news_text(Hub.take_news(seat.id, batch_size))
+    var text = Replies.take_all()
+    if Hub.has_news(seat.id) { text.add(news_text(Hub.take_news(seat.id, batch_size))) }
     (outcome, sent) = write(socket, seat, text)
     if tasks.is_canceled() { return copy text.bytes[sent..] }
     if outcome is :timed_out {
@@ -200,6 +204,11 @@ fn answer(seat: Seat, command: Command) -> Text {
       news = Hub.take_news(seat.id, 0)
       news_text(news) + stats_line(news.tally)
     }
+    :pause | :resume => {
+      // Nothing waits between this and adding the reply, so no batch lands on the wrong side of it.
+      Hub.set_paused(seat.id, command is :pause)
+      "ok\n"
+    }
   }
 }
 
@@ -213,6 +222,8 @@ fn parse_command(line: Str) -> Command {
     ["stats"] => :show_stats
     ["services"] => :list_services("")
     ["services", name] => :list_services(names.parse(name) else fail scope.Mistake.bad_name)
+    ["pause"] => :pause
+    ["resume"] => :resume
     else => fail Mistake.unknown_command
   }
 }
