@@ -1380,3 +1380,131 @@ test "a shutdown ends a pause, even if a command is half typed" with scenarios {
     expect_last_reply("ann", "", "log error shop@web-1 last\nbye\n")
   })
 }
+
+test "a paused watcher hears of losses only with its stats, or when it resumes" with scenarios {
+  with_server(() => {
+    start_web_1_and_ann()
+    expect send("ann", "pause\n") == "ok\n"
+    too_large = "log warn shop {"x".repeat(256 << 10)}\n"
+    _ = send(web_1, "log info shop one\n{too_large}")
+    expect send("ann", "levels\npause\n") == "levels shop=info\nok\n"
+    expect send("ann", "stats\n")
+      == "dropped 1 warn=1\nstats matched=2 delivered=0 waiting=1 dropped=1\n"
+    _ = send(web_1, too_large.repeat(2))
+    expect send("ann", "resume\n") == "ok\ndropped 2 warn=2\nlog info shop@web-1 one\n"
+  })
+}
+
+test "a pause that overfills a backlog costs the least severe entries, and delays nobody"
+    with scenarios {
+  with_server(() => {
+    start_watcher("ann", ["watch shop debug", "pause"])
+    start_watcher("bob", ["watch shop fatal"])
+    _ = start_service("shop")
+    last = "log fatal shop down\n"
+    expect send("shop", large_entries("error", 100) + large_entries("debug", 500) + last) == ""
+    expect receive("bob") == last
+    wait(5m)
+    expect receive("ann") == "" and receive("shop") == ""
+
+    text = send("ann", "resume\n")
+    kept = large_entries("debug", 500).trim_prefix(large_entries("debug", 187))
+    expect text == "ok\ndropped 187 debug=187\n{large_entries("error", 100)}{kept}{last}"
+  })
+}
+
+test "a pause during a stuck write comes after what was on its way, and holds the rest"
+    with scenarios {
+  with_server(() => {
+    slow = start_watcher_behind(30)
+    slow.add("pause\n")
+    wait(1s)
+    text = read_arrived(slow)
+    count = text.count("log debug ")
+    expect 0 < count < 30 and text == "ok\nok\n{large_entries("debug", count)}ok\n"
+    slow.add("resume\n")
+    expect read_arrived(slow)
+      == "ok\n" + large_entries("debug", 30).trim_prefix(large_entries("debug", count))
+  })
+}
+
+test "a paused watcher who is cut off gets no entry, and the next starts unpaused" with scenarios {
+  with_server(() => {
+    start_web_1_and_ann()
+    expect send("ann", "pause\n") == "ok\n"
+    _ = send(web_1, "log info shop one\n")
+    expect_last_reply("ann", "a".repeat(2000), "error line too long\n")
+    expect receive(web_1) == "levels shop=off\n"
+    start_watcher("again", ["watch shop info"])
+    _ = send(web_1, "log info shop two\n")
+    expect receive("again") == "log info shop@web-1 two\n"
+  })
+}
+
+test "a watcher who pauses in the middle of a burst holds up no service" with scenarios {
+  scenarios.run(main_with_small_backlogs, settings: usual_settings, () => {
+    ann = net.connect("127.0.0.1", scenarios.port)
+    ann.add("watcher {watcher_token}\nwatch * debug\n")
+    shops = connect_shops(6)
+    entries = "log debug shop {"x".repeat(1000)}\n".repeat(3)
+    simulate(only: [], () => {
+      earlier = each(0..=6)
+      send_at_once(shops[..earlier], entries)
+      expect Net.write_some(ann, "pause\n") == :sent(6)
+      send_at_once(shops[earlier..], entries)
+      wait(10s)
+    })
+
+    _ = read_arrived(ann)
+    ann.add("stats\n")
+    expect field(read_arrived(ann), "matched") == 18
+  })
+}
+
+// Takes what a watcher got as it paused and resumed in turn, and checks that nothing came during a
+// pause. Returns the text without the `ok`s.
+fn without_pauses(text: Str) -> Text {
+  parts = text.split_text("ok\n").list()
+  for i, part in parts { expect i % 2 == 0 or part.is_empty() }
+  for part in parts { expect not part.starts_with("| ") }
+  parts.join("")
+}
+
+test "watchers who pause while services send get nothing meanwhile, and the same in the end"
+    with scenarios {
+  with_server(() => {
+    watchers = List.filled_by(3, _ => net.connect("127.0.0.1", scenarios.port))
+    for socket in watchers {
+      socket.add("watcher {watcher_token}\nwatch shop debug\n")
+      expect read_arrived(socket) == "ok\nok\n"
+    }
+
+    // The large frames fill the watchers' sockets.
+    frame = "x".repeat(each(1, 20_000))
+    shops = connect_shops(2)
+    simulate(only: [], () => {
+      _ = tasks.map_index(4, i => {
+        for turn in 0..4 {
+          if i < 2 {
+            shops[i].add("log+1 {["debug", "error"][i]} shop {turn}\n{frame}\n")
+          } else {
+            watchers[i - 1].add(["pause\n", "resume\n"][turn % 2])
+          }
+
+          wait(10ms)
+        }
+      })
+
+      wait(10s)
+    })
+
+    unpaused = read_arrived(watchers[0])
+    expect unpaused.count("log+1 ") == 8
+    for socket in watchers[1..] {
+      text = read_arrived(socket)
+      expect text.count("ok\n") == 4 and without_pauses(text) == unpaused
+    }
+
+    for shop in shops { expect read_arrived(shop) == "ok\nlevels shop=debug\n" }
+  })
+}
