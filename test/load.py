@@ -1,5 +1,6 @@
 #!/usr/bin/env python3
 """Runs the built hub, for what a simulation can't show: real sockets, floods and memory."""
+import concurrent.futures
 import contextlib
 import ctypes
 import fcntl
@@ -286,6 +287,28 @@ def the_number_of_seats_never_changes(_hub):
             leave(everyone)
 
 
+def every_watcher_pauses_with_a_full_backlog(hub):
+    everyone = take_every_seat()
+    for number, client in enumerate(everyone):
+        assert client.ask("pause") == b"ok\n"
+        fill_backlogs([client], f"shop.w{number}")
+
+    def held(number):
+        entry = (b"log info shop.w%d " % number).ljust(10_000, b"x") + b"\n"
+        return b"dropped 86 info=86\n" + entry * 414
+
+    assert everyone[0].ask("resume") == b"ok\n"
+    assert everyone[0].lines.read(len(held(0))) == held(0)
+
+    # A shutdown ends all the other pauses at once.
+    with concurrent.futures.ThreadPoolExecutor(len(everyone)) as pool:
+        texts = pool.map(lambda client: client.lines.read(), everyone[1:])
+        hub.terminate()
+        for number, text in enumerate(texts, 1):
+            assert text == held(number) + b"bye\n", (number, len(text), text[-40:])
+    assert hub.wait(20) == 0
+
+
 def the_most_watchers_set_the_most_loggers(_hub):
     watchers = [watcher(*(f"watch shop.w{i}.n{j} debug" for j in range(100))) for i in range(100)]
     shop = service("shop")
@@ -344,6 +367,8 @@ checks = [
     (stalled_watchers_cannot_fill_the_memory, "128M"),
     (a_watcher_can_come_back_while_the_others_are_behind, "128M"),
     (the_number_of_seats_never_changes, "128M"),
+    (every_watcher_pauses_with_a_full_backlog, "128M"),
+    (every_watcher_pauses_with_a_full_backlog, "2G"),
     (the_most_watchers_set_the_most_loggers, "2G"),
     (a_change_soon_reaches_900_replicas, "2G"),
     (the_most_watchers_single_out_every_replica, "2G"),
