@@ -115,6 +115,7 @@ pub fn State.leave(edit self, id: WatcherId) {
 pub fn State.withdraw(edit self, id: WatcherId) {
   claim wish.is_empty(@demand.wishes[id]) and @version > old @version and not @writable.has(id)
   claim others_are_untouched(old self, self, id) and identical(@backlogs, old @backlogs)
+  claim identical(@paused, old @paused)
 
   if not @backlogs.has(id) { no_such_watcher() }
   @set_writable(id, false)
