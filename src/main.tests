@@ -495,7 +495,9 @@ test "services that send stack traces at once never have them mixed" with scenar
   })
 }
 
-test "a stack trace that's cut off or stalls reaches nobody" with scenarios {
+const unfinished = "error unfinished entry\n"
+
+test "a stack trace that's cut off or stalls reaches nobody, and counts as dropped" with scenarios {
   with_server(() => {
     start_watcher("ann", ["watch * info"])
     for name in ["shop", "mail"] {
@@ -504,9 +506,10 @@ test "a stack trace that's cut off or stalls reaches nobody" with scenarios {
     }
 
     close("shop")
+    expect receive("ann") == "dropped 1 error=1\n"
     wait(2m)
-    expect_last_reply("mail", "", "")
-    expect receive("ann") == ""
+    expect_last_reply("mail", "", unfinished)
+    expect receive("ann") == "dropped 1 error=1\n"
   })
 }
 
@@ -649,6 +652,59 @@ test "no count over the limit goes unnoticed, whatever comes with it" (
       == "dropped 1 error=1\n{ordinary.repeat(earlier)}".lines()
     expect_counts("ann", delivered: earlier, dropped: 1)
     expect_counts("bob", delivered: 0, dropped: 0)
+  })
+}
+
+// Signs in as shop on a plain socket, and reads the welcome.
+fn connect_shop() -> net.Conn {
+  shop = net.connect("127.0.0.1", scenarios.port)
+  shop.add("service shop {shop_token}\n")
+  expect read_arrived(shop).starts_with("ok\nlevels ")
+  shop
+}
+
+// Has a new service send `text` and finish. Returns what it's told.
+fn send_and_finish(text: Str) -> Text {
+  shop = connect_shop()
+  shop.add(text)
+  Net.shutdown(shop)
+  read_to_end(shop)
+}
+
+test "an unfinished trace is one dropped entry, whatever it swallowed" with scenarios {
+  with_server(() => {
+    start_watcher("a", ["watch shop info"])
+    start_watcher("b", ["watch shop fatal"])
+    swallowed = "log fatal shop down\n".repeat(10)
+    expect send_and_finish("log+50 error shop boom\nat pay()\n{swallowed}") == unfinished
+    expect receive("a") == "dropped 1 error=1\n"
+    expect_counts("a", delivered: 0, dropped: 1)
+    expect_counts("b", delivered: 0, dropped: 0)
+
+    shop = connect_shop()
+    shop.add("log+1 fatal shop down\n")
+    wait(1s)
+    net.reset(shop)
+    for name in ["a", "b"] { expect receive(name) == "dropped 1 fatal=1\n" }
+  })
+}
+
+test "a line with no LF counts as dropped if its logger is whole" with scenarios {
+  with_server(() => {
+    start_watcher("ann", ["watch shop info"])
+    for (text, news) in [
+      ("log fatal shop down", "dropped 1 fatal=1\n"),
+      ("log+1 fatal shop down\nat pay()", "dropped 1 fatal=1\n"),
+      ("log fatal shop", ""),
+      ("log debug shop idle", ""),
+    ] {
+      expect send_and_finish(text) == unfinished
+      expect receive("ann") == news
+    }
+
+    expect send_and_finish("log info shop ok\n") == ""
+    expect receive("ann") == "log info shop ok\n"
+    expect_counts("ann", delivered: 1, dropped: 2)
   })
 }
 
