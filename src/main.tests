@@ -708,6 +708,70 @@ test "a line with no LF counts as dropped if its logger is whole" with scenarios
   })
 }
 
+type EntryKind = one_line | trace | long_line | long_trace
+type EntryKinds = List<EntryKind> where it.size <= 2
+type Ending = finishes | resets | stalls | never_reads
+
+// What a service sends. The long ones are over the limit on size.
+fn EntryKind.sent(self, line_end: Str) -> Text {
+  long = "x".repeat(257 << 10)
+  text = match self {
+    :one_line => "log error shop a\n"
+    :trace => "log+2 error shop a\n\nat b\n"
+    :long_line => "log error shop {long}\n"
+    :long_trace => "log+2 error shop a\n{long}\nat b\n"
+  }
+
+  text.replace("\n", line_end)
+}
+
+type CutDistance = Int where 0 <= it <= 24
+
+test "wherever and however a connection ends, each entry whose logger was read is accounted for" (
+  earlier: EntryKinds,
+  last: EntryKind,
+  cut_distance: CutDistance,
+  is_cut_near_end: Bool,
+  has_crlf: Bool,
+  ending: Ending,
+) with scenarios {
+  line_end = if has_crlf { "\r\n" } else { "\n" }
+  whole = last.sent(line_end)
+  distance = min(cut_distance, whole.size - 1)
+  part = whole[..if is_cut_near_end { whole.size - 1 - distance } else { distance }]
+  with_server(() => {
+    start_watcher("ann", ["watch shop error"])
+    start_watcher("bob", ["watch shop fatal"])
+    shop = connect_shop()
+    shop.add(earlier.map(kind => kind.sent(line_end)).join("") + part)
+    wait(1s)
+    match ending {
+      :finishes => Net.shutdown(shop)
+      :resets => net.reset(shop)
+      :stalls => wait(70s)
+      :never_reads => {
+        fill_socket_of_shop()
+        wait(70s)
+      }
+    }
+
+    delivered = earlier.count(kind => kind is :one_line | :trace)
+    oversize = earlier.size - delivered
+    if ending is :finishes | :stalls {
+      expect read_arrived(shop)
+        == "error an entry over 262144 bytes was dropped\n".repeat(oversize)
+          + if part.is_empty() { "" } else { unfinished }
+    }
+
+    dropped = oversize + if part.contains(" shop ") { 1 } else { 0 }
+    news = receive("ann")
+    expect news.count("error shop a\n") == delivered and dropped_in(news, "error") == dropped
+    expect news.count("| ") == 2 * earlier.count(kind => kind is :trace)
+    expect_counts("ann", delivered, dropped)
+    expect_counts("bob", delivered: 0, dropped: 0)
+  })
+}
+
 // The number after `key=` in a line.
 fn field(line: Str, key: Str) -> Int {
   line.words().filter_map(word => word.strip_prefix("{key}=")?.to_int()).first()

@@ -116,10 +116,8 @@ fn receive_entry(edit connection: listener.Connection, service: Scope) {
   claim before read_line_within(_, _) { has_believable_count() }
   claim before listener.Connection.skip_line(_) { has_believable_count() }
 
-  // Once a first line is understood, watchers hear of its entry, unless the connection ends first.
-  claim if succeeds or fails entry.Mistake(_) {
-    entry.parse_header never returned _ or Hub.publish called
-  }
+  // Once its level and logger are understood, watchers hear of an entry, however the reading ends.
+  claim entry.parse_header never returned _ or Hub.publish called
 
   first = connection.read_line(entry.max_size) catch :too_long {
     start = copy connection.buffered().first_items(entry.max_size)
