@@ -16,6 +16,7 @@ None.
 10. Each entry shows exactly the instance that its connection signed in with.
 11. From the `ok` to my `pause` until the `ok` to my `resume`, or a shutdown, I get no entry.
 12. Pausing and resuming never change which entries match for me, the order that they come in, or what any service is asked for.
+13. Once the hub has read an entry's level and logger, each watcher who wants it gets it whole or counts it as dropped, once.
 
 ## Other rules
 - There's one tree of logger names. A service signs in at a name in it, such as `shop`, and logs at or below that name.
@@ -34,7 +35,8 @@ None.
 - What's on its way at a `pause` is the entries that count as delivered. All the others are held, so a `pause` straight after a `resume` may let few or none through.
 - Bytes that aren't UTF-8, and characters that a terminal would act on (but not tabs), reach watchers as U+FFFD.
 - The limit on the N of `log+N` applies even if the first line is itself over the size limit. A line with any other mistake gets that mistake's error, and counts for nothing. An N over 2^56 is such a mistake.
-- An entry that its service never finishes is neither delivered nor counted, unless its N is over the limit. Whole entries that have reached the hub are published even if their service has gone since.
+- An unfinished entry gets just `error unfinished entry`, even if it's also too large, or its first line has no LF and has a mistake. If that line's only mistake is an N over the limit, it counts as dropped.
+- Whole entries that have reached the hub are published even if their service has gone since.
 - A client may be silent for good between messages, but only for a minute within one, or before its first.
 - A watcher may go two minutes without reading, or without answering. That can disconnect one who reads 1 KB/s (see README.md), or whose network would have come back. A paused watcher still has to read its replies, and what was on its way.
 - A watcher who closes its sending side has left. A watcher's line of over 1024 bytes ends its connection, and so does a command that finds 256 KiB of replies unsent for a second (`error too many unread replies`). In each case its wishes go at once, and it's still sent its replies and the entries that count as delivered.

@@ -1,4 +1,5 @@
 // The last write to a service or a watcher.
+import net
 import tasks
 import server/listener
 
@@ -17,8 +18,10 @@ pub fn finish(edit connection: listener.Connection, last: [u8], reason: listener
   if reason is some(ended) { fail ended }
 }
 
+// This writes to the socket, since the connection sends nothing once a read has failed partway.
 fn send_now(edit connection: listener.Connection, bytes: [u8]) fails listener.EndReason {
-  connection.send(bytes)
-  connection.flush()
+  timeout = connection.write_timeout else panic("it's set when a client signs in")
+  (outcome, _) = net.write_counted(connection.socket, bytes, timeout)
+  if outcome is not :sent { fail :aborted }
   connection.mark_idle()
 }

@@ -36,6 +36,12 @@ pub fn parse_header(line: [u8], service: Str) -> Header {
   Header { more_lines, level, logger, text: text else [] }
 }
 
+// Parses a first line that has no end. Without the space after it, its logger could be cut short.
+pub fn parse_unfinished(line: [u8], service: Str) -> Header? {
+  if line.split(' ').count() < 4 { return none }
+  parse_header(line, service) catch _ { none }
+}
+
 // Reads `log` or `log+N`, and returns how many lines follow.
 fn parse_verb(verb: [u8]) -> Size? {
   if verb == "log" { return 0 }

@@ -12,6 +12,13 @@ expect relay("log warn * a") fails :not_your_logger
 
 expect first_line(parse_header("log+1 warn * a", ""), "web-1") == "log+1 warn *@web-1 a\n"
 
+test "an unfinished line has a header only if it's valid up to the space after its logger" {
+  expect parse_unfinished(each("log warn shop.db ", "log+9 warn shop.db a b"), "shop")?.logger
+    == "shop.db"
+  expect parse_unfinished(each("log warn shop", "log loud shop a", "log warn mail a"), "shop")
+    is none
+}
+
 test "a line that isn't an entry is refused" {
   expect relay(each("", "log", "log warn", "logs warn shop a")) fails :not_an_entry
 }

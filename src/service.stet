@@ -3,6 +3,7 @@ import net
 import runtime
 import tasks
 import server/listener
+import ./backlog { Message }
 import ./ending
 import ./entry
 import ./hub { Hub }
@@ -25,6 +26,7 @@ unique type Listing { id: Int } cleanup Roster.remove(id)
 // and a write that's stuck, or that fails, costs none of the entries that have arrived.
 pub fn serve(edit connection: listener.Connection, service: Scope) fails listener.EndReason {
   _listing = Listing { id: Roster.add(service) }
+  connection.write_timeout = write_timeout
   socket = connection.socket
   with Replies = replies.new(hub.demand_changed) {
     Replies.add("ok\n")
@@ -80,9 +82,18 @@ fn read_entries(edit connection: listener.Connection, service: Scope) -> listene
 
   loop {
     connection.mark_idle()
-    receive_entry(edit connection, service) catch entry.Mistake(mistake) {
-      Replies.add("error {mistake.message}\n")
-      return none
+    if connection.buffered_size() == 0 { connection.fill_buffer() }
+    receive_entry(edit connection, service) catch problem {
+      match problem {
+        entry.Mistake(mistake) => {
+          Replies.add("error {mistake.message}\n")
+          return none
+        }
+        listener.EndReason(reason) => {
+          Replies.add("error unfinished entry\n")
+          return reason
+        }
+      }
     }
 
     // Watchers get a turn after each entry, so that a burst is written as it comes.
@@ -119,29 +130,52 @@ fn receive_entry(edit connection: listener.Connection, service: Scope) {
   // Once its level and logger are understood, watchers hear of an entry, however the reading ends.
   claim entry.parse_header never returned _ or Hub.publish called
 
-  first = connection.read_line(entry.max_size) catch :too_long {
+  first = connection.read_line(entry.max_size) catch reason {
     start = copy connection.buffered().first_items(entry.max_size)
+    if reason is not :too_long {
+      if entry.parse_unfinished(start, service.name) is some(header) { count_drop(header, service) }
+      fail reason
+    }
+
     header = accept_header(start, service)
-    return drop_entry(edit connection, service, header, unread_lines: header.more_lines + 1)
+    skip_entry(edit connection, unread_lines: header.more_lines + 1) catch ended {
+      count_drop(header, service)
+      fail ended
+    }
+
+    return count_drop(header, service)
   }
 
   header = accept_header(first, service)
-  var message = entry.first_line(header, service.instance), size = first.size
+  message = read_message(edit connection, service, header, first.size) catch reason {
+    count_drop(header, service)
+    fail reason
+  }
+
+  Hub.publish(header.logger, service.instance, header.level, message)
+}
+
+// Reads an entry's further lines. Returns none, having skipped them, if it's too large.
+fn read_message(
+  edit connection: listener.Connection,
+  service: Scope,
+  header: entry.Header,
+  first_size: Size,
+) -> Message? {
+  var message = entry.first_line(header, service.instance), size = first_size
   for done in 0..header.more_lines {
     // The line break before this line counts too.
-    line = read_line_within(edit connection, entry.max_size - size - 1) else return drop_entry(
-      edit connection,
-      service,
-      header,
-      unread_lines: header.more_lines - done,
-    )
+    line = read_line_within(edit connection, entry.max_size - size - 1) else {
+      skip_entry(edit connection, unread_lines: header.more_lines - done)
+      return none
+    }
 
     size += 1 + line.size
     message.add(entry.later_line(line))
   }
 
   let_writes_catch_up(message.size)
-  Hub.publish(header.logger, service.instance, header.level, Frozen.of(message))
+  Frozen.of(message)
 }
 
 // Many services can overfill a backlog with one entry each, so a turn after each isn't enough. This
@@ -163,7 +197,7 @@ spec fn has_believable_count() -> Bool {
 fn accept_header(line: [u8], service: Scope) -> entry.Header {
   header = entry.parse_header(line, service.name)
   if header.more_lines > entry.max_more_lines {
-    Hub.publish(header.logger, service.instance, header.level, none)
+    count_drop(header, service)
     fail entry.Mistake.too_many_lines
   }
 
@@ -176,17 +210,13 @@ fn read_line_within(edit connection: listener.Connection, room: Int) -> List<u8>
   connection.read_line(room) catch :too_long { none }
 }
 
-// Skips the rest of an entry that's too large. The watchers who wanted it count it as dropped.
-fn drop_entry(
-  edit connection: listener.Connection,
-  service: Scope,
-  header: entry.Header,
-  unread_lines: Int,
-) {
-  claim before Hub.publish(_, _, _, message) { message is none }
-  claim if succeeds { Hub.publish called }
-
+// Skips the rest of an entry that's too large.
+fn skip_entry(edit connection: listener.Connection, unread_lines: Int) {
   for _ in 0..unread_lines { connection.skip_line() }
-  Hub.publish(header.logger, service.instance, header.level, none)
   Replies.add("error an entry over {entry.max_size} bytes was dropped\n")
+}
+
+// Has the watchers who want an entry count it as dropped.
+fn count_drop(header: entry.Header, service: Scope) {
+  Hub.publish(header.logger, service.instance, header.level, none)
 }
