@@ -10,9 +10,10 @@ import pathlib
 import socket
 import sys
 import threading
+import time
 
 sys.path.insert(0, str(pathlib.Path(__file__).parent.parent / "test"))
-from load import fields, running_hub, send_all, service, watcher
+from load import fields, running_hub, send_all, service, share_a_burst, watcher
 
 
 def send_burst(services, entries):
@@ -59,10 +60,42 @@ def check_burst_with_little_memory():
         assert stats["matched"] == stats["delivered"] + stats["dropped"] == 1_000, stats
 
 
+def time_for_crowd(watchers, services):
+    with running_hub():
+        mail_reader = watcher("watch shop debug", "watch mail info")
+        crowd = [watcher("watch shop debug") for _ in range(watchers - 1)]
+        mail = multiprocessing.Process(target=expect_mail_in_burst, args=(mail_reader,))
+        mail.start()
+        start = time.monotonic()
+        share_a_burst(crowd, services, count=200_000)
+        seconds = time.monotonic() - start
+        mail.join()
+        assert mail.exitcode == 0
+        return seconds
+
+
+def expect_mail_in_burst(reader):
+    for _ in range(50_000):
+        assert reader.lines.readline().startswith(b"log debug shop.db ")
+    start = time.monotonic()
+    service("mail").socket.sendall(b"log fatal mail down\n")
+    while (line := reader.lines.readline()) != b"log fatal mail down\n":
+        assert line.startswith(b"log debug shop.db ")
+    assert time.monotonic() - start < 1
+
+
+def check_crowd(watchers):
+    fifty, one = time_for_crowd(watchers, 50), time_for_crowd(watchers, 1)
+    print(f"{watchers} watchers: {one:.1f} s from one service, and {fifty:.1f} s from 50")
+    assert one < 3 * fifty
+
+
 if __name__ == "__main__":
     check_burst(services=50, count=20_000, text_size=20)
     check_burst(services=500, count=200, text_size=1_000)
     check_burst(services=500, count=10, text_size=10_000)
     check_burst(services=50, count=8, text_size=250_000)
     check_burst_with_little_memory()
+    check_crowd(watchers=20)
+    check_crowd(watchers=100)
     print("passed")

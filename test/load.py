@@ -5,6 +5,7 @@ import contextlib
 import ctypes
 import fcntl
 import os
+import selectors
 import socket
 import struct
 import subprocess
@@ -78,6 +79,28 @@ def running_hub(**settings):
         hub.kill()
 
 
+def at_once(function, items):
+    with concurrent.futures.ThreadPoolExecutor(len(items)) as pool:
+        return list(pool.map(function, items))
+
+
+def expect_from_all(clients, expected):
+    """Reads from all of them as fast as it can, until each has had just these bytes."""
+    buffer = memoryview(bytearray(1 << 20))
+    with selectors.DefaultSelector() as unfinished:
+        sizes = {client.socket: 0 for client in clients}
+        for each in sizes:
+            unfinished.register(each, selectors.EVENT_READ)
+        while unfinished.get_map():
+            assert (ready := unfinished.select(60)), "nothing came for a minute"
+            for each in (key.fileobj for key, _ in ready):
+                text = buffer[: each.recv_into(buffer)]
+                assert text and expected.startswith(text, sizes[each]), bytes(text[:200])
+                sizes[each] += len(text)
+                if sizes[each] == len(expected):
+                    unfinished.unregister(each)
+
+
 def fields(line):
     pairs = (word.split("=") for word in line.decode().split() if "=" in word)
     return {key: int(value) for key, value in pairs}
@@ -146,6 +169,35 @@ def a_watcher_can_turn_a_flood_off(_hub):
     is_over.set()
     for sender in senders:
         sender.join()
+
+
+def cpu_time(hub):
+    user, system = open(f"/proc/{hub.pid}/stat").read().rpartition(")")[2].split()[11:13]
+    return (int(user) + int(system)) / os.sysconf("SC_CLK_TCK")
+
+
+def share_a_burst(watchers, services, count):
+    """Returns once every watcher has had every entry, in order."""
+    entry, last = b"log debug shop.db " + b"x" * 61 + b"\n", b"log fatal shop down\n"
+    shops = [service("shop") for _ in range(services)]
+    with concurrent.futures.ThreadPoolExecutor() as pool:
+        reading = pool.submit(expect_from_all, watchers, entry * count + last)
+        at_once(lambda shop: send_all(shop, entry * (count // services)), shops)
+        send_all(service("shop"), last)
+        reading.result()
+
+
+def one_service_is_about_as_quick_as_fifty(hub):
+    """The burst fits in a backlog, and it's the hub's own time, so the machine may be busy."""
+    watchers = [watcher("watch shop debug") for _ in range(100)]
+
+    def cost(services):
+        before = cpu_time(hub)
+        share_a_burst(watchers, services, count=20_000)
+        return cpu_time(hub) - before
+
+    fifty, one = cost(50), cost(1)
+    assert one < 3 * fifty, (one, fifty)
 
 
 def a_service_that_exits_loses_no_entries(_hub):
@@ -359,6 +411,7 @@ def the_most_watchers_single_out_every_replica(_hub):
 checks = [
     (a_flood_costs_a_slow_watcher_only_debug_entries, "256M"),
     (a_watcher_can_turn_a_flood_off, "256M"),
+    (one_service_is_about_as_quick_as_fifty, "2G"),
     (a_service_that_exits_loses_no_entries, "256M"),
     (a_job_that_finishes_as_the_readme_says_loses_no_entries, "256M"),
     (a_wild_count_is_reported_though_the_service_sends_on, "256M"),
