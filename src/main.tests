@@ -1019,6 +1019,26 @@ test "a watcher who keeps up loses nothing in a burst of any shape, in any order
   expect_whole_burst(services, count, text_size)
 }
 
+type WatcherCount = Int where 1 <= it <= 3
+type ShortSize = Int where 0 <= it <= 40
+
+test "a burst takes few writes, however many services share it" (
+  services: ServiceCount,
+  watchers: WatcherCount,
+  text_size: ShortSize,
+) with scenarios {
+  with_server(() => {
+    for i in 0..watchers { start_watcher("watcher-{i}", ["watch * debug"]) }
+    shops = connect_shops(services)
+    entries = "log debug shop {"x".repeat(text_size)}\n".repeat(1000 / services)
+    send_at_once(shops, entries)
+    earlier_writes = Net.write_some.calls.size
+    wait(1s)
+    expect watchers <= Net.write_some.calls.size - earlier_writes <= watchers * 20
+    for i in 0..watchers { expect receive("watcher-{i}") == entries.repeat(services) }
+  })
+}
+
 test "a watcher who stalls or goes in the middle of a burst holds up no service" with scenarios {
   scenarios.run(main_with_small_backlogs, settings: usual_settings, () => {
     start_watcher("ann", ["watch * fatal"])

@@ -6,6 +6,7 @@ import ctypes
 import fcntl
 import os
 import selectors
+import signal
 import socket
 import struct
 import subprocess
@@ -99,6 +100,15 @@ def expect_from_all(clients, expected):
                 sizes[each] += len(text)
                 if sizes[each] == len(expected):
                     unfinished.unregister(each)
+
+
+@contextlib.contextmanager
+def frozen(hub):
+    """What's sent meanwhile reaches the hub's system, and the hub then finds it all at once."""
+    hub.send_signal(signal.SIGSTOP)
+    os.waitid(os.P_PID, hub.pid, os.WSTOPPED)
+    yield
+    hub.send_signal(signal.SIGCONT)
 
 
 def fields(line):
@@ -198,6 +208,23 @@ def one_service_is_about_as_quick_as_fifty(hub):
 
     fifty, one = cost(50), cost(1)
     assert one < 3 * fifty, (one, fifty)
+
+
+def a_flood_holds_up_no_command_newcomer_or_other_service(hub):
+    for services in [1, 500]:
+        ann = watcher("watch mail info")
+        crowd = [watcher("watch shop debug", "pause") for _ in range(99)]
+        shops = [service("shop") for _ in range(services)]
+        with frozen(hub):
+            for shop in shops:
+                shop.socket.send(b"log debug shop noise\n" * (1_000_000 // services))
+
+        start = time.monotonic()
+        assert ann.ask("levels") == b"levels mail=info\n"
+        service("mail").socket.sendall(b"log fatal mail down\n")
+        assert ann.lines.readline() == b"log fatal mail down\n"
+        assert time.monotonic() - start < 1
+        leave([ann] + crowd + shops)
 
 
 def a_service_that_exits_loses_no_entries(_hub):
@@ -412,6 +439,7 @@ checks = [
     (a_flood_costs_a_slow_watcher_only_debug_entries, "256M"),
     (a_watcher_can_turn_a_flood_off, "256M"),
     (one_service_is_about_as_quick_as_fifty, "2G"),
+    (a_flood_holds_up_no_command_newcomer_or_other_service, "2G"),
     (a_service_that_exits_loses_no_entries, "256M"),
     (a_job_that_finishes_as_the_readme_says_loses_no_entries, "256M"),
     (a_wild_count_is_reported_though_the_service_sends_on, "256M"),
