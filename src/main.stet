@@ -11,6 +11,7 @@ import ./hub { Hub }
 import ./name as names
 import ./roster { Roster }
 import ./talk
+import ./turns { Rivals }
 
 data Options is cli.Cli {
   listen: net.Address,  // where services and watchers connect
@@ -26,7 +27,9 @@ fn run(capacity: Capacity) {
     watchers: config.tokens_from_env("WATCHER_TOKENS"),
   }
 
-  with Hub = hub.new(seats_that_fit(capacity), capacity), Roster = roster.new() {
+  with Hub = hub.new(seats_that_fit(capacity), capacity),
+      Roster = roster.new(),
+      Rivals = turns.new() {
     has_listened = listener.serve(
       address.host,
       address.port,

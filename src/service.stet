@@ -12,6 +12,7 @@ import ./name { descends_from }
 import ./replies { Replies }
 import ./roster { Roster }
 import ./scope { Scope }
+import ./turns
 
 const write_timeout = 1m
 
@@ -75,15 +76,16 @@ fn has_output(seen_version: Int?) -> Bool {
 // Publishes each entry as it arrives. It returns at a line that isn't one, since there's no telling
 // where the next begins.
 fn read_entries(edit connection: listener.Connection, service: Scope) -> listener.EndReason? {
-  // However much input has arrived, other tasks get to run between any two entries.
+  // However much input has arrived, it asks between any two entries whether its turn is over.
   claim before receive_entry(_, _) {
-    after receive_entry(_, _) returned _ { tasks.Tasks.sleep called }
+    after receive_entry(_, _) returned _ { turns.pass_if_due called }
   }
 
+  var spent = 0
   loop {
     connection.mark_idle()
     if connection.buffered_size() == 0 { connection.fill_buffer() }
-    receive_entry(edit connection, service) catch problem {
+    cost = receive_entry(edit connection, service) catch problem {
       match problem {
         entry.Mistake(mistake) => {
           Replies.add("error {mistake.message}\n")
@@ -96,14 +98,13 @@ fn read_entries(edit connection: listener.Connection, service: Scope) -> listene
       }
     }
 
-    // Watchers get a turn after each entry, so that a burst is written as it comes.
-    _ = tasks.sleep(0s)
+    spent = turns.pass_if_due(spent + cost)
   }
 }
 
-// Reads one entry and publishes it. Nothing is published until the last line is here, so no watcher
-// can get part of an entry.
-fn receive_entry(edit connection: listener.Connection, service: Scope) {
+// Reads one entry, publishes it and returns its cost. Nothing is published until the last line is
+// here, so no watcher can get part of an entry.
+fn receive_entry(edit connection: listener.Connection, service: Scope) -> Int {
   // Whatever its size, an entry is published once at most, as the logger and level that it gave.
   claim Hub.publish.calls.size <= 1
   claim before Hub.publish(logger, instance, level, _) {
@@ -130,7 +131,7 @@ fn receive_entry(edit connection: listener.Connection, service: Scope) {
   // Once its level and logger are understood, watchers hear of an entry, however the reading ends.
   claim entry.parse_header never returned _ or Hub.publish called
 
-  first = connection.read_line(entry.max_size) catch reason {
+  first = read_line(edit connection, entry.max_size) catch reason {
     start = copy connection.buffered().first_items(entry.max_size)
     if reason is not :too_long {
       if entry.parse_unfinished(start, service.name) is some(header) { count_drop(header, service) }
@@ -143,7 +144,8 @@ fn receive_entry(edit connection: listener.Connection, service: Scope) {
       fail ended
     }
 
-    return count_drop(header, service)
+    count_drop(header, service)
+    return entry.max_size
   }
 
   header = accept_header(first, service)
@@ -153,6 +155,7 @@ fn receive_entry(edit connection: listener.Connection, service: Scope) {
   }
 
   Hub.publish(header.logger, service.instance, header.level, message)
+  if message is some(whole) { backlog.cost(whole) } else { entry.max_size }
 }
 
 // Reads an entry's further lines. Returns none, having skipped them, if it's too large.
@@ -178,7 +181,7 @@ fn read_message(
   Frozen.of(message)
 }
 
-// Many services can overfill a backlog with one entry each, so a turn after each isn't enough. This
+// Many services can overfill a backlog with one entry each, so taking turns isn't enough. This
 // waits for the hub's own writing, and never for a watcher to read.
 fn let_writes_catch_up(entry_size: Size) {
   if not Hub.owes_a_write() { return }
@@ -207,7 +210,16 @@ fn accept_header(line: [u8], service: Scope) -> entry.Header {
 // Returns none, and leaves the line unread, if it's longer than `room`.
 fn read_line_within(edit connection: listener.Connection, room: Int) -> List<u8>? {
   if room < 0 { return none }
-  connection.read_line(room) catch :too_long { none }
+  read_line(edit connection, room) catch :too_long { none }
+}
+
+// The listener's `read_line` may end a turn early, so it's only called if the line isn't here yet.
+fn read_line(edit connection: listener.Connection, room: Int) -> List<u8> {
+  (text, rest) = connection.buffered().cut('\n')
+  if rest is none or text.size > room { return connection.read_line(room) }
+  line = copy (text.strip_suffix("\r") else text)
+  connection.skip(text.size + 1)
+  line
 }
 
 // Skips the rest of an entry that's too large.
