@@ -80,6 +80,14 @@ def running_hub(**settings):
         hub.kill()
 
 
+def run(checks):
+    for check, memory in checks:
+        start = time.monotonic()
+        with running_hub(STET_MEMORY=memory) as hub:
+            check(hub)
+        print(f"{check.__name__}: {time.monotonic() - start:.1f} s", flush=True)
+
+
 def at_once(function, items):
     with concurrent.futures.ThreadPoolExecutor(len(items)) as pool:
         return list(pool.map(function, items))
@@ -456,8 +464,4 @@ checks = [
 ]
 
 if __name__ == "__main__":
-    for check, memory in checks:
-        start = time.monotonic()
-        with running_hub(STET_MEMORY=memory) as hub:
-            check(hub)
-        print(f"{check.__name__}: {time.monotonic() - start:.1f} s", flush=True)
+    run(checks)
