@@ -710,7 +710,7 @@ test "a line with no LF counts as dropped if its logger is whole" with scenarios
 
 type EntryKind = one_line | trace | long_line | long_trace
 type EntryKinds = List<EntryKind> where it.size <= 2
-type Ending = finishes | resets | stalls | never_reads
+type Ending = finishes | resets | stalls | never_reads | shutdown
 
 // What a service sends. The long ones are over the limit on size.
 fn EntryKind.sent(self, line_end: Str) -> Text {
@@ -749,6 +749,7 @@ test "wherever and however a connection ends, each entry whose logger was read i
       :finishes => Net.shutdown(shop)
       :resets => net.reset(shop)
       :stalls => wait(70s)
+      :shutdown => send_sigterm()
       :never_reads => {
         fill_socket_of_shop()
         wait(70s)
@@ -757,18 +758,23 @@ test "wherever and however a connection ends, each entry whose logger was read i
 
     delivered = earlier.count(kind => kind is :one_line | :trace)
     oversize = earlier.size - delivered
-    if ending is :finishes | :stalls {
+    if ending is :finishes | :stalls | :shutdown {
       expect read_arrived(shop)
         == "error an entry over 262144 bytes was dropped\n".repeat(oversize)
-          + if part.is_empty() { "" } else { unfinished }
+          + (if part.is_empty() { "" } else { unfinished })
+          + if ending is :shutdown { "bye\n" } else { "" }
     }
 
     dropped = oversize + if part.contains(" shop ") { 1 } else { 0 }
     news = receive("ann")
     expect news.count("error shop a\n") == delivered and dropped_in(news, "error") == dropped
     expect news.count("| ") == 2 * earlier.count(kind => kind is :trace)
-    expect_counts("ann", delivered, dropped)
-    expect_counts("bob", delivered: 0, dropped: 0)
+    if ending is :shutdown {
+      expect news.ends_with("bye\n") and receive("bob") == "bye\n"
+    } else {
+      expect_counts("ann", delivered, dropped)
+      expect_counts("bob", delivered: 0, dropped: 0)
+    }
   })
 }
 
@@ -1125,6 +1131,52 @@ test "a shutdown waits only a few seconds for a watcher who isn't reading" with 
     expect since.exit_codes() == [0]
     expect 3000 <= checkpoint().at - since.at <= 4000
     Net.close(stuck)
+  })
+}
+
+table Bystander | sent: Str {
+  silent        | ""
+  half_greeted  | "wat"
+  idle_watcher  | "watcher {watcher_token}\n"
+  half_command  | "watcher {watcher_token}\nsta"
+  unread_stats  | "watcher {watcher_token}\n{"stats\n".repeat(2000)}"
+  cut_off       | "watcher {watcher_token}\n{"stats\n".repeat(2000)}{"a".repeat(2000)}"
+  idle_service  | "service mail {any_service_token}\n"
+  half_line     | "service mail {any_service_token}\nlog info mail a"
+  half_trace    | "service mail {any_service_token}\nlog+2 info mail a\nat b\n"
+}
+
+type Bystanders = List<Bystander> where it.size <= 3
+
+test "whatever others are doing, a watcher's entries start at a shutdown, with three seconds to read" (
+  bystanders: Bystanders,
+  is_paused: Bool,
+) with scenarios {
+  with_server(() => {
+    ann = net.connect("127.0.0.1", scenarios.port)
+    ann.add("watcher {watcher_token}\nwatch shop debug\n{if is_paused { "pause\n" } else { "" }}")
+    expect read_arrived(ann).starts_with("ok\nok\n")
+    _ = start_service("shop")
+    _ = send("shop", large_entries("debug", 10))
+    _sockets = bystanders.map(bystander => {
+      socket = net.connect("127.0.0.1", scenarios.port)
+      socket.add(bystander.sent)
+      socket
+    })
+
+    wait(1s)
+    since = checkpoint()
+    (_, text) = tasks.all(
+      () => send_sigterm(),
+      () => {
+        wait(500ms)
+        expect Net.peek(ann) is :has_input
+        wait(2400ms)
+        read_to_end(ann)
+      },
+    )
+    expect text == "{large_entries("debug", 10)}bye\n"
+    expect since.exit_codes() == [0] and checkpoint().at - since.at < 10_000
   })
 }
 
