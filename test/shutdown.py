@@ -1,10 +1,18 @@
 #!/usr/bin/env python3
 """Shuts the built hub down on real sockets. These depend on timing, so each is run several times."""
 import concurrent.futures
+import contextlib
+import fcntl
+import itertools
+import re
 import socket
+import struct
+import termios
 import time
 
-from load import PORT, at_once, fields, run, service, watcher
+from load import PORT, SERVICE_TOKEN, at_once, fields, frozen, run, service, watcher
+
+LEFT_UNREAD = b"error entries were left unread\nbye\n"
 
 
 def shut_down(hub, watchers):
@@ -47,10 +55,101 @@ def half_a_command_or_greeting_costs_paused_watchers_nothing(hub):
         assert text == entries + b"bye\n", text[-40:]
 
 
+def acknowledged(client_socket, sent):
+    """How many of the bytes that were sent have reached the hub's system."""
+    return sent - struct.unpack("i", fcntl.ioctl(client_socket, termios.TIOCOUTQ, bytes(4)))[0]
+
+
+def a_finished_burst_is_delivered(hub, delay=0):
+    crowd, shop = [watcher("watch shop debug") for _ in range(100)], service("shop")
+    entries = b"log info shop ok\n" * 6_999 + b"log fatal shop down\n"
+    shop.socket.sendall(entries)
+    shop.socket.shutdown(socket.SHUT_WR)
+    while acknowledged(shop.socket, len(entries)) < len(entries):
+        pass
+    time.sleep(delay)
+    for text in shut_down(hub, crowd):
+        assert text == entries + b"bye\n", (len(text), text[-40:])
+    assert b"error" not in shop.lines.read()
+
+
+def a_burst_that_finished_just_before_is_delivered(hub):
+    a_finished_burst_is_delivered(hub, delay=0.5)
+
+
+def services_that_are_yet_to_be_let_in_are_read_too(hub):
+    crowd, _shop, entries = paused_crowd()
+    with frozen(hub):
+        jobs = [socket.create_connection(("127.0.0.1", PORT)) for _ in range(200)]
+        for job in jobs:
+            job.sendall(f"service shop {SERVICE_TOKEN}\nlog fatal shop down\n".encode())
+        hub.terminate()
+    for text in shut_down(hub, crowd):
+        assert text == entries + b"log fatal shop down\n" * 200 + b"bye\n", (len(text), text[-40:])
+
+
+def accounted_for(text):
+    """How many entries a watcher had or counted."""
+    drops = re.findall(rb"^dropped (\d+) ", text, re.MULTILINE)
+    return len(re.findall(rb"^log ", text, re.MULTILINE)) + sum(map(int, drops))
+
+
+def an_endless_stream_is_read_as_far_as_the_signal(hub):
+    ann, shop = watcher("watch shop info"), service("shop")
+    sent, entry = 0, b"log info shop %09d\n"
+
+    def stream():
+        nonlocal sent
+        with contextlib.suppress(OSError):
+            for start in itertools.count(0, 1000):
+                shop.socket.sendall(b"".join(entry % n for n in range(start, start + 1000)))
+                sent += 1000 * len(entry % 0)
+
+    with concurrent.futures.ThreadPoolExecutor() as pool:
+        pool.submit(stream)
+        text = pool.submit(ann.lines.read)
+        time.sleep(0.3)
+        reached = acknowledged(shop.socket, sent) // len(entry % 0)
+        hub.terminate()
+        assert hub.wait(10) == 0
+        text = text.result()
+    assert text.endswith(b"\nbye\n")
+    assert text.endswith(LEFT_UNREAD) or accounted_for(text) >= reached > 0
+
+
+def everyone_is_told_if_there_is_too_much_to_read(hub):
+    """Publishing all this would take about a minute."""
+    idle, quiet = watcher(), service("mail")
+    crowd = [watcher("watch shop debug") for _ in range(99)]
+    shops = [service("shop") for _ in range(900)]
+    with frozen(hub):
+        for shop in shops:
+            shop.socket.send(b"log info shop x\n" * 6_000)
+        hub.terminate()
+
+    def last_lines(client):
+        last = b""
+        while more := client.socket.recv(1 << 20):
+            last = last[-100:] + more[-100:]
+        return last
+
+    with concurrent.futures.ThreadPoolExecutor() as pool:
+        ends = pool.submit(at_once, last_lines, crowd)
+        assert hub.wait(10) == 0
+        assert all(end.endswith(b"\n" + LEFT_UNREAD) for end in ends.result())
+    assert idle.lines.read() == LEFT_UNREAD and quiet.lines.read() == b"bye\n"
+    for shop in shops:
+        assert shop.socket.recv(1024).removeprefix(b"error unfinished entry\n") == LEFT_UNREAD
+
+
 checks = 3 * [
     (half_a_trace_costs_paused_watchers_nothing, "2G"),
     (half_a_command_or_greeting_costs_paused_watchers_nothing, "2G"),
-]
+    (a_finished_burst_is_delivered, "2G"),
+    (a_burst_that_finished_just_before_is_delivered, "2G"),
+    (services_that_are_yet_to_be_let_in_are_read_too, "2G"),
+    (an_endless_stream_is_read_as_far_as_the_signal, "2G"),
+] + [(everyone_is_told_if_there_is_too_much_to_read, "2G")]
 
 if __name__ == "__main__":
     run(checks)
