@@ -1,4 +1,5 @@
 // These tests run the real main on a simulated network and clock.
+import fake_net
 import net
 import shlex
 import tasks
@@ -1177,6 +1178,36 @@ test "whatever others are doing, a watcher's entries start at a shutdown, with t
     )
     expect text == "{large_entries("debug", 10)}bye\n"
     expect since.exit_codes() == [0] and checkpoint().at - since.at < 10_000
+  })
+}
+
+type Sender { is_welcomed: Bool, count: EntryCount, finishes: Bool }
+type Senders = List<Sender> where it.size <= 4
+
+test "entries that have reached the hub come before a plain bye, in any order of tasks" (
+  senders: Senders,
+  is_paused: Bool,
+) with scenarios {
+  with_server(() => {
+    start_watcher("ann", if is_paused { ["watch shop info", "pause"] } else { ["watch shop info"] })
+    shops = senders.map(sender => {
+      if sender.is_welcomed { connect_shop() } else { net.connect("127.0.0.1", scenarios.port) }
+    })
+
+    entry = "log info shop x\n"
+    simulate(only: [], () => {
+      // Otherwise, what's sent may still be on its way at the signal.
+      fake_net.Network.set_faults(fake_net.no_faults)
+      for i, sender in senders {
+        greeting = if sender.is_welcomed { "" } else { "service shop {shop_token}\n" }
+        send_at_once(shops[i..i + 1], greeting + entry.repeat(100 * sender.count))
+        if sender.finishes { Net.shutdown(shops[i]) }
+      }
+
+      send_sigterm()
+    })
+
+    expect receive("ann") == entry.repeat(100 * senders.sum(sender => sender.count)) + "bye\n"
   })
 }
 

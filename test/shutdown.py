@@ -4,6 +4,7 @@ import concurrent.futures
 import contextlib
 import fcntl
 import itertools
+import random
 import re
 import socket
 import struct
@@ -13,6 +14,7 @@ import time
 from load import PORT, SERVICE_TOKEN, at_once, fields, frozen, run, service, watcher
 
 LEFT_UNREAD = b"error entries were left unread\nbye\n"
+DRAW = random.Random(5)
 
 
 def shut_down(hub, watchers):
@@ -91,7 +93,7 @@ def services_that_are_yet_to_be_let_in_are_read_too(hub):
 def accounted_for(text):
     """How many entries a watcher had or counted."""
     drops = re.findall(rb"^dropped (\d+) ", text, re.MULTILINE)
-    return len(re.findall(rb"^log ", text, re.MULTILINE)) + sum(map(int, drops))
+    return len(re.findall(rb"^log[ +]", text, re.MULTILINE)) + sum(map(int, drops))
 
 
 def an_endless_stream_is_read_as_far_as_the_signal(hub):
@@ -117,6 +119,42 @@ def an_endless_stream_is_read_as_far_as_the_signal(hub):
     assert text.endswith(LEFT_UNREAD) or accounted_for(text) >= reached > 0
 
 
+def read_tails(hub, watchers):
+    """Returns the end of what each reads, once the hub has exited."""
+
+    def tail(client):
+        last = b""
+        while more := client.socket.recv(1 << 20):
+            last = last[-100:] + more[-100:]
+        return last
+
+    with concurrent.futures.ThreadPoolExecutor() as pool:
+        tails = pool.submit(at_once, tail, watchers)
+        assert hub.wait(10) == 0
+        return tails.result()
+
+
+def a_plain_bye_means_that_nothing_was_missed(hub):
+    """Draws a burst that takes from no time at all to more than a shutdown has."""
+    watchers, services = DRAW.choice([1, 10, 100]), DRAW.choice([1, 30, 900])
+    entry = DRAW.choice([b"log info shop x\n", b"log+1 info shop x\n" + b"y" * 40_000 + b"\n"])
+    ann, *crowd = [watcher("watch shop info") for _ in range(watchers)]
+    shops = [service("shop") for _ in range(services)]
+    with frozen(hub):
+        sizes = [shop.socket.send(entry * (90_000 // len(entry))) for shop in shops]
+        time.sleep(0.3)  # The system puts off acknowledging what hasn't been read.
+        reached = sum(acknowledged(s.socket, size) // len(entry) for s, size in zip(shops, sizes))
+        hub.terminate()
+    with concurrent.futures.ThreadPoolExecutor() as pool:
+        text = pool.submit(ann.lines.read)
+        tails = (read_tails(hub, crowd) if crowd else []) + [text.result()]
+
+    is_admitted = any(shop.socket.recv(1024).endswith(LEFT_UNREAD) for shop in shops)
+    for tail in tails:
+        assert tail.endswith(b"bye\n") and tail.endswith(LEFT_UNREAD) == is_admitted, tail[-40:]
+    assert is_admitted or accounted_for(text.result()) >= reached > 0, (watchers, services, len(entry))
+
+
 def everyone_is_told_if_there_is_too_much_to_read(hub):
     """Publishing all this would take about a minute."""
     idle, quiet = watcher(), service("mail")
@@ -126,17 +164,7 @@ def everyone_is_told_if_there_is_too_much_to_read(hub):
         for shop in shops:
             shop.socket.send(b"log info shop x\n" * 6_000)
         hub.terminate()
-
-    def last_lines(client):
-        last = b""
-        while more := client.socket.recv(1 << 20):
-            last = last[-100:] + more[-100:]
-        return last
-
-    with concurrent.futures.ThreadPoolExecutor() as pool:
-        ends = pool.submit(at_once, last_lines, crowd)
-        assert hub.wait(10) == 0
-        assert all(end.endswith(b"\n" + LEFT_UNREAD) for end in ends.result())
+    assert all(tail.endswith(b"\n" + LEFT_UNREAD) for tail in read_tails(hub, crowd))
     assert idle.lines.read() == LEFT_UNREAD and quiet.lines.read() == b"bye\n"
     for shop in shops:
         assert shop.socket.recv(1024).removeprefix(b"error unfinished entry\n") == LEFT_UNREAD
@@ -149,7 +177,9 @@ checks = 3 * [
     (a_burst_that_finished_just_before_is_delivered, "2G"),
     (services_that_are_yet_to_be_let_in_are_read_too, "2G"),
     (an_endless_stream_is_read_as_far_as_the_signal, "2G"),
-] + [(everyone_is_told_if_there_is_too_much_to_read, "2G")]
+]
+checks += 8 * [(a_plain_bye_means_that_nothing_was_missed, "2G")]
+checks += [(everyone_is_told_if_there_is_too_much_to_read, "2G")]
 
 if __name__ == "__main__":
     run(checks)
