@@ -10,6 +10,7 @@ import ./backlog { Capacity }
 import ./hub { Hub }
 import ./name as names
 import ./roster { Roster }
+import ./shutdown { Shutdown }
 import ./talk
 import ./turns { Rivals }
 
@@ -29,7 +30,8 @@ fn run(capacity: Capacity) {
 
   with Hub = hub.new(seats_that_fit(capacity), capacity),
       Roster = roster.new(),
-      Rivals = turns.new() {
+      Rivals = turns.new(),
+      Shutdown = shutdown.new() {
     has_listened = listener.serve(
       address.host,
       address.port,
@@ -37,6 +39,7 @@ fn run(capacity: Capacity) {
       port => Console.line("listening on {address.line_with_port(port)}"),
       connection => talk.handle_connection(edit connection, access),
       talk.send_goodbye,
+      background: shutdown.oversee,
     )
     if not has_listened { tasks.quit(1) }
   }

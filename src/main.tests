@@ -1116,7 +1116,7 @@ test "a shutdown sends what was waiting to a watcher who has typed half a comman
     (_, text) = tasks.all(
       () => send_sigterm(),
       () => {
-        wait(each(1s, 4s))
+        wait(each(1s, 2900ms))
         read_to_end(slow)
       },
     )

@@ -7,11 +7,13 @@ import ./backlog { Message }
 import ./ending
 import ./entry
 import ./hub { Hub }
+import ./input as inputs { Input }
 import ./levels
 import ./name { descends_from }
 import ./replies { Replies }
 import ./roster { Roster }
 import ./scope { Scope }
+import ./shutdown { Shutdown }
 import ./turns
 
 const write_timeout = 1m
@@ -29,10 +31,11 @@ pub fn serve(edit connection: listener.Connection, service: Scope) fails listene
   _listing = Listing { id: Roster.add(service) }
   connection.write_timeout = write_timeout
   socket = connection.socket
+  var input = inputs.take_over(edit connection)
   with Replies = replies.new(hub.demand_changed) {
     Replies.add("ok\n")
     (reason, unsent) = tasks.race(
-      () => read_entries(edit connection, service) catch reason { some(reason) },
+      () => read_entries(edit input, service) catch reason { some(reason) },
       () => write_levels(socket, service),
     )
 
@@ -75,17 +78,17 @@ fn has_output(seen_version: Int?) -> Bool {
 
 // Publishes each entry as it arrives. It returns at a line that isn't one, since there's no telling
 // where the next begins.
-fn read_entries(edit connection: listener.Connection, service: Scope) -> listener.EndReason? {
+fn read_entries(edit input: Input, service: Scope) -> listener.EndReason? {
   // However much input has arrived, it asks between any two entries whether its turn is over.
   claim before receive_entry(_, _) {
     after receive_entry(_, _) returned _ { turns.pass_if_due called }
   }
 
+  _reader = shutdown.start_reading()
   var spent = 0
   loop {
-    connection.mark_idle()
-    if connection.buffered_size() == 0 { connection.fill_buffer() }
-    cost = receive_entry(edit connection, service) catch problem {
+    input.begin_entry()
+    cost = receive_entry(edit input, service) catch problem {
       match problem {
         entry.Mistake(mistake) => {
           Replies.add("error {mistake.message}\n")
@@ -104,7 +107,7 @@ fn read_entries(edit connection: listener.Connection, service: Scope) -> listene
 
 // Reads one entry, publishes it and returns its cost. Nothing is published until the last line is
 // here, so no watcher can get part of an entry.
-fn receive_entry(edit connection: listener.Connection, service: Scope) -> Int {
+fn receive_entry(edit input: Input, service: Scope) -> Int {
   // Whatever its size, an entry is published once at most, as the logger and level that it gave.
   claim Hub.publish.calls.size <= 1
   claim before Hub.publish(logger, instance, level, _) {
@@ -125,21 +128,24 @@ fn receive_entry(edit connection: listener.Connection, service: Scope) -> Int {
   }
 
   // No count can keep watchers in the dark for more than 100,000 lines.
-  claim before read_line_within(_, _) { has_believable_count() }
-  claim before listener.Connection.skip_line(_) { has_believable_count() }
+  claim before read_message(_, _, _, _) { has_believable_count() }
+  claim before Input.skip_line(_) { has_believable_count() }
 
   // Once its level and logger are understood, watchers hear of an entry, however the reading ends.
   claim entry.parse_header never returned _ or Hub.publish called
 
-  first = read_line(edit connection, entry.max_size) catch reason {
-    start = copy connection.buffered().first_items(entry.max_size)
-    if reason is not :too_long {
-      if entry.parse_unfinished(start, service.name) is some(header) { count_drop(header, service) }
-      fail reason
+  line = input.read_line(entry.max_size) catch reason {
+    if entry.parse_unfinished(input.unread(), service.name) is some(header) {
+      count_drop(header, service)
     }
 
+    fail reason
+  }
+
+  first = line else {
+    start = copy input.unread().first_items(entry.max_size)
     header = accept_header(start, service)
-    skip_entry(edit connection, unread_lines: header.more_lines + 1) catch ended {
+    skip_entry(edit input, unread_lines: header.more_lines + 1) catch ended {
       count_drop(header, service)
       fail ended
     }
@@ -149,7 +155,7 @@ fn receive_entry(edit connection: listener.Connection, service: Scope) -> Int {
   }
 
   header = accept_header(first, service)
-  message = read_message(edit connection, service, header, first.size) catch reason {
+  message = read_message(edit input, service, header, first.size) catch reason {
     count_drop(header, service)
     fail reason
   }
@@ -160,7 +166,7 @@ fn receive_entry(edit connection: listener.Connection, service: Scope) -> Int {
 
 // Reads an entry's further lines. Returns none, having skipped them, if it's too large.
 fn read_message(
-  edit connection: listener.Connection,
+  edit input: Input,
   service: Scope,
   header: entry.Header,
   first_size: Size,
@@ -168,8 +174,8 @@ fn read_message(
   var message = entry.first_line(header, service.instance), size = first_size
   for done in 0..header.more_lines {
     // The line break before this line counts too.
-    line = read_line_within(edit connection, entry.max_size - size - 1) else {
-      skip_entry(edit connection, unread_lines: header.more_lines - done)
+    line = input.read_line(entry.max_size - size - 1) else {
+      skip_entry(edit input, unread_lines: header.more_lines - done)
       return none
     }
 
@@ -188,7 +194,9 @@ fn let_writes_catch_up(entry_size: Size) {
 
   // If memory is short, it's better for watchers to count drops than for services to be cut off.
   _room = runtime.reserve(memory_margin * entry_size, is_lasting: false) else return
-  _ = hub.writes_caught_up.wait_until(forever, () => not Hub.owes_a_write())
+  _ = hub.writes_caught_up.wait_until(forever, () => {
+    not Hub.owes_a_write() or Shutdown.has_reached(:stopping)
+  })
 }
 
 spec fn has_believable_count() -> Bool {
@@ -207,24 +215,9 @@ fn accept_header(line: [u8], service: Scope) -> entry.Header {
   header
 }
 
-// Returns none, and leaves the line unread, if it's longer than `room`.
-fn read_line_within(edit connection: listener.Connection, room: Int) -> List<u8>? {
-  if room < 0 { return none }
-  read_line(edit connection, room) catch :too_long { none }
-}
-
-// The listener's `read_line` may end a turn early, so it's only called if the line isn't here yet.
-fn read_line(edit connection: listener.Connection, room: Int) -> List<u8> {
-  (text, rest) = connection.buffered().cut('\n')
-  if rest is none or text.size > room { return connection.read_line(room) }
-  line = copy (text.strip_suffix("\r") else text)
-  connection.skip(text.size + 1)
-  line
-}
-
 // Skips the rest of an entry that's too large.
-fn skip_entry(edit connection: listener.Connection, unread_lines: Int) {
-  for _ in 0..unread_lines { connection.skip_line() }
+fn skip_entry(edit input: Input, unread_lines: Int) {
+  for _ in 0..unread_lines { input.skip_line() }
   Replies.add("error an entry over {entry.max_size} bytes was dropped\n")
 }
 

@@ -9,12 +9,14 @@ import ./name as names
 import ./roster { Roster }
 import ./scope { Scope }
 import ./service
+import ./shutdown
 import ./watcher
 
 const max_greeting_size = 1024
 
 pub const options: listener.Options = listener.Options {
-  shutdown_timeout: 4s,
+  shutdown_delay: shutdown.accepting_time,
+  shutdown_timeout: shutdown.time_limit,
   files_per_connection: 0,
   memory_per_connection: 128 << 10,  // A busy service was measured at about 90 KB.
   limits: tasks.Limits { cpu: :per_slice(10s), memory: 32 << 20 },
@@ -45,8 +47,7 @@ pub fn handle_connection(edit connection: listener.Connection, access: Access) {
     last sign_in returned client and client == :service(served)
   }
 
-  connection.mark_idle()
-  greeting = connection.read_line(max_greeting_size).utf8_lossy()
+  greeting = read_greeting(edit connection)
   client = sign_in(connection.socket, greeting, access) catch refusal {
     message = match refusal {
       Refusal(why) => why.message
@@ -60,10 +61,19 @@ pub fn handle_connection(edit connection: listener.Connection, access: Access) {
   // one.
   connection.idle_timeout = forever
   connection.read_timeout = options.idle_timeout
-  match client {
+
+  // From here on, it's the phases of a shutdown that end the connection, and not the listener.
+  tasks.uncanceled(forever, () => match client {
     :service(signed_in) => service.serve(edit connection, signed_in)
     :watcher => watcher.serve(edit connection)
-  }
+  })
+}
+
+fn read_greeting(edit connection: listener.Connection) -> Text {
+  _reader = shutdown.start_reading()  // It may be a service, with entries behind its greeting.
+  socket = connection.socket
+  connection.mark_idle()
+  shutdown.interrupt(socket, () => connection.read_line(max_greeting_size)).utf8_lossy()
 }
 
 fn sign_in(socket: net.Conn, greeting: Str, access: Access) -> Client {

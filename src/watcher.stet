@@ -12,6 +12,7 @@ import ./name as names
 import ./replies { Replies }
 import ./roster { Roster }
 import ./scope { Scope }
+import ./shutdown
 
 const max_line_size = 1024
 
@@ -76,10 +77,7 @@ fn set_time(socket: net.Conn, option: sockets.SocketOption, time: Duration) {
 // off, or leave, while a write to it is stuck.
 fn follow(edit connection: listener.Connection, seat: Seat) fails listener.EndReason {
   socket = connection.socket
-  (reason, unsent) = tasks.race(
-    () => read_commands(edit connection, seat) catch reason { some(reason) },
-    () => write_news(socket, seat),
-  )
+  (reason, unsent) = tasks.race(() => obey(edit connection, seat), () => write_news(socket, seat))
 
   // The last write can be slow too, and the services shouldn't go on sending meanwhile.
   Hub.withdraw(seat.id)
@@ -87,13 +85,27 @@ fn follow(edit connection: listener.Connection, seat: Seat) fails listener.EndRe
   var last = unsent else fail :aborted
   last.extend(Replies.take_all())
 
-  // A shutdown ends any pause, and what's still waiting goes out now, ahead of the goodbye.
-  if reason is :draining {
-    Hub.set_paused(seat.id, false)
-    last.extend(news_text(Hub.take_news(seat.id, hub.backlog_capacity)))
+  // At a shutdown, what's still waiting goes out now, ahead of the goodbye.
+  while reason is :draining and Hub.has_news(seat.id) {
+    ending.send(connection, last)
+    last = news_text(Hub.take_news(seat.id, batch_size)).into_bytes()
   }
 
   ending.finish(edit connection, last, reason)
+}
+
+// Returns why the watcher's commands ended. A shutdown ends any pause, and its choices then stay in
+// force until the services have been read.
+fn obey(edit connection: listener.Connection, seat: Seat) -> listener.EndReason? {
+  socket = connection.socket
+  shutdown.interrupt(socket, () => read_commands(edit connection, seat)) catch reason {
+    if reason is :draining {
+      Hub.set_paused(seat.id, false)
+      shutdown.wait_for(:flushing)
+    }
+
+    some(reason)
+  }
 }
 
 // Carries out each command as it arrives. It returns if the watcher leaves too many replies unread.
