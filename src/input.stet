@@ -14,8 +14,9 @@ const read_timeout = 1m
 pub type Input {
   socket: net.ConnId,
   bytes: List<u8>,
-  next: Size = 0,          // where the unread bytes begin
+  next: Size = 0,  // where the unread bytes begin
   allowance: Int? = none,  // At a shutdown, how many more bytes may have come before the signal.
+  pub readonly is_out_of_time: Bool = false,  // whether a shutdown left some of it unread
 }
 
 // Takes over from the listener, which may have read more than the greeting.
@@ -107,6 +108,12 @@ fn most_buffered(socket: net.Conn) -> Int {
   if option is :ok(:number(size)) { 2 * size } else { Int.max_value() }
 }
 
-fn Input.check_time(self) fails EndReason {
-  if Shutdown.has_reached(:stopping) { fail :draining }
+// This is only called when there's input to give up on.
+fn Input.check_time(edit self) fails EndReason {
+  claim if fails { @is_out_of_time and Shutdown.leave_unread called }
+
+  if not Shutdown.has_reached(:stopping) { return }
+  @is_out_of_time = true
+  Shutdown.leave_unread()
+  fail :draining
 }

@@ -42,6 +42,7 @@ pub fn serve(edit connection: listener.Connection, service: Scope) fails listene
     if reason is :aborted { fail :aborted }
     var last = unsent else fail :aborted
     last.extend(Replies.take_all())
+    if input.is_out_of_time { last.extend(shutdown.unread_error) }
     ending.finish(edit connection, last, reason)
   }
 }

@@ -16,6 +16,8 @@ pub const time_limit = 9s
 pub const accepting_time = 100ms
 const settling_time = 200ms
 
+pub const unread_error = "error entries were left unread\n"
+
 pub const phase_changed = tasks.Notify.new()
 const readers_changed = tasks.Notify.new()
 
@@ -26,9 +28,19 @@ pub type Phase =
   | flushing  // Nothing more is published, and clients are sent what they're owed.
   | over
 
-pub shared port Shutdown = Progress { enter, has_reached, add_reader, remove_reader, has_readers }
+pub shared port Shutdown = Progress {
+  enter,
+  has_reached,
+  add_reader,
+  remove_reader,
+  has_readers,
+  leave_unread,
+  has_left_unread,
+}
 
-pub type Progress { phase: Phase = :serving, readers: Int = 0 }
+pub type Progress { phase: Phase = :serving, readers: Int = 0, is_any_unread: Bool = false }
+  // Nothing takes back the news that entries were left unread.
+  claim every method { @is_any_unread or not old @is_any_unread }
 
 pub fn new() -> Progress { Progress {} }
 
@@ -50,6 +62,10 @@ pub fn Progress.remove_reader(edit self) {
 }
 
 pub fn Progress.has_readers(self) -> Bool { @readers > 0 }
+
+pub fn Progress.leave_unread(edit self) { @is_any_unread = true }
+
+pub fn Progress.has_left_unread(self) -> Bool { @is_any_unread }
 
 // A connection holds one of these for as long as it may have entries to publish.
 pub unique type Reader {} cleanup Shutdown.remove_reader()

@@ -12,7 +12,7 @@ import ./name as names
 import ./replies { Replies }
 import ./roster { Roster }
 import ./scope { Scope }
-import ./shutdown
+import ./shutdown { Shutdown }
 
 const max_line_size = 1024
 
@@ -76,6 +76,16 @@ fn set_time(socket: net.Conn, option: sockets.SocketOption, time: Duration) {
 // Reading and writing are separate tasks, so that a watcher who is behind can still turn a flood
 // off, or leave, while a write to it is stuck.
 fn follow(edit connection: listener.Connection, seat: Seat) fails listener.EndReason {
+  // A goodbye follows all that was waiting, and says whether entries were left unread.
+  claim before ending.finish(_, text, why) {
+    if why is :draining {
+      last Hub.has_news(id) returned false
+        and id == seat.id
+        and last Shutdown.has_left_unread returned is_any_unread
+        and (not is_any_unread or text.ends_with(shutdown.unread_error))
+    }
+  }
+
   socket = connection.socket
   (reason, unsent) = tasks.race(() => obey(edit connection, seat), () => write_news(socket, seat))
 
@@ -91,6 +101,7 @@ fn follow(edit connection: listener.Connection, seat: Seat) fails listener.EndRe
     last = news_text(Hub.take_news(seat.id, batch_size)).into_bytes()
   }
 
+  if reason is :draining and Shutdown.has_left_unread() { last.extend(shutdown.unread_error) }
   ending.finish(edit connection, last, reason)
 }
 
