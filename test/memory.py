@@ -1,19 +1,22 @@
 #!/usr/bin/env python3
 """Sends the built hub bursts of large entries while it has little memory."""
 import concurrent.futures
+import random
+import re
 import socket
 
-from load import at_once, fields, run, send_all, service, watcher
+from load import at_once, fields, run, send_all, service, take_every_seat, watcher
 
 TRACE = b"log+1 error mail boom\n" + b"x" * 250_000 + b"\n"
 LINE = b"log error mail " + b"x" * 250_000 + b"\n"
+DRAW = random.Random(1)
 
 
-def fill_backlogs(count, text=b"x" * 10_000, entries=420):
+def fill_backlogs(count):
     """Returns that many paused watchers, each with a full backlog of its own."""
     paused = [watcher(f"watch shop.w{number} info", "pause") for number in range(count)]
     for number in range(count):
-        send_all(service("shop"), (b"log info shop.w%d %s\n" % (number, text)) * entries)
+        send_all(service("shop"), (b"log info shop.w%d %s\n" % (number, b"x" * 10_000)) * 420)
     return paused
 
 
@@ -24,10 +27,17 @@ def send_and_finish(client, entries):
     return client.lines.readlines()
 
 
+def first_lines(client):
+    """Yields all but the further lines of traces, of which there are too many to take singly."""
+    while text := client.lines.read1(1 << 20):
+        text = b"\n" + text + (b"" if text.endswith(b"\n") else client.lines.readline())
+        yield from re.findall(rb"\n([^|\n].*)", text)
+
+
 def read_to_last_stats(client):
     """Reads until nothing is waiting. Returns the counts, which it checks against what it read."""
     delivered = dropped = 0
-    for line in client.lines:
+    for line in first_lines(client):
         if line.startswith(b"log"):
             delivered += 1
         elif line.startswith(b"dropped "):
@@ -41,7 +51,7 @@ def read_to_last_stats(client):
     raise AssertionError("the hub hung up")
 
 
-def expect_whole_burst(ann, paused, services, entry, count):
+def expect_whole_burst(ann, services, entry, count):
     with concurrent.futures.ThreadPoolExecutor() as pool:
         stats = pool.submit(read_to_last_stats, ann)
         try:
@@ -51,16 +61,48 @@ def expect_whole_burst(ann, paused, services, entry, count):
             ann.socket.sendall(b"stats\n")
         assert stats.result()["matched"] == count * len(services), stats.result()
     assert replies == [[]] * len(services)
-    for client in paused:
-        assert client.ask("levels").startswith(b"levels shop.w")
 
 
 def burst_from_500(paused_count, entry):
     def check(_hub):
         ann, paused = watcher("watch mail info"), fill_backlogs(paused_count)
-        expect_whole_burst(ann, paused, [service("mail") for _ in range(500)], entry, count=3)
+        expect_whole_burst(ann, [service("mail") for _ in range(500)], entry, count=3)
+        for client in paused:
+            assert client.ask("levels").startswith(b"levels shop.w")
 
     check.__name__ = f"a_burst_of_{entry.split()[0].decode()}_with_{paused_count}_paused"
+    return check
+
+
+def draw_entry(logger):
+    """One of those that cost the most: an escape grows to three bytes, as does a blank line."""
+    size = DRAW.choice([30_000, 100_000, 262_000])
+    return DRAW.choice([
+        b"log error %s %s\n" % (logger, b"x" * size),
+        b"log+1 error %s a\n%s\n" % (logger, b"\x1b" * size),
+        b"log+%d error %s a\r\n%s" % (size // 3, logger, b"xx\r\n" * (size // 3)),
+    ])
+
+
+def no_burst_cuts_anyone_off_at_a_full_hub(connections):
+    """Every seat and connection is taken, and all the watchers but one are as far behind as can be."""
+
+    def check(_hub):
+        ann, *stuck = take_every_seat()
+        assert ann.ask("watch mail info") == b"ok\n"
+        for number, client in enumerate(stuck):
+            assert client.ask(f"watch shop.w{number} info") == b"ok\n"
+            filler = draw_entry(b"shop.w%d" % number)
+            assert send_and_finish(service("shop"), filler * (6_000_000 // len(filler))) == []
+
+        services = [service("mail") for _ in range(connections - len(stuck) - 1)]
+        assert all(client.welcome == b"ok\n" for client in services)
+        expect_whole_burst(ann, services, draw_entry(b"mail"), count=1)
+        for client in stuck:
+            client.socket.sendall(b"stats\n")
+            assert read_to_last_stats(client)["dropped"] > 0
+
+    check.__name__ = f"no_burst_cuts_anyone_off_among_{connections}"
     return check
 
 
@@ -69,6 +111,8 @@ checks = [
     for paused_count, memory in [(21, "256M"), (0, "128M")]
     for entry in [TRACE, LINE]
 ]
+checks += 4 * [(no_burst_cuts_anyone_off_at_a_full_hub(512), "128M")]
+checks += 2 * [(no_burst_cuts_anyone_off_at_a_full_hub(1024), "256M")]
 
 if __name__ == "__main__":
     run(checks)
