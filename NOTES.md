@@ -6,24 +6,25 @@ None.
 ## Rules that must always hold
 1. A service is asked for exactly the detail that some connected watcher wants from it: no less, no more, and nothing for a watcher who has gone.
 2. I get the entries that I asked for and no others, in the order that they reached the hub. A logger for which I chose nothing follows its parent.
-3. If I fall behind or pause, I never lose an entry while a less severe one is kept for me. I lose nothing until a new entry doesn't fit, and then the least severe go first, until the rest fit. The new entry takes its turn with them, so a large one can push others out and then be dropped itself. The one exception is an entry over the limit on size or on lines.
+3. If I fall behind or pause, I never lose an entry while a less severe one is kept for me. I lose nothing until a new entry doesn't fit, and then the least severe go first, until the rest fit. The new entry takes its turn with them, so a large one can push others out and then be dropped itself. The exceptions are an entry over the limit on size or on lines, an unfinished one, and a large one that the hub has no memory for.
 4. A stack trace reaches me whole or not at all.
 5. My delivered, waiting and dropped entries add up to those that matched, and I'm told of each dropped one once.
 6. A slow or paused watcher holds up no service and no other watcher, and can't fill the hub's memory.
 7. If the hub starts, every name in SERVICE_TOKENS is one that a service can sign in under.
-8. A burst from the services costs me nothing if I read as fast as the hub can write, which means that I'm not paused and my connection takes each write at once. The one exception is a burst that's too large for the hub's memory, where I'm told of what I lose.
+8. A burst from the services costs me nothing if I read as fast as the hub can write, which means that I'm not paused and my connection takes each write at once. The one exception is a large entry that the hub has no memory for, and I'm told of that.
 9. A choice for one instance never changes what a service with another instance, or none, is asked for, or which of its entries match for me.
 10. Each entry shows exactly the instance that its connection signed in with.
 11. From the `ok` to my `pause` until the `ok` to my `resume`, or a shutdown, I get no entry.
 12. Pausing and resuming never change which entries match for me, the order that they come in, or what any service is asked for.
 13. Once the hub has read an entry's level and logger, each watcher who wants it gets it whole or counts it as dropped, once.
 14. If I get `bye` without `error entries were left unread`, each entry that I wanted and that had reached the hub by the signal was delivered or counted as dropped. That leaves out what a service sent after a line that ended its connection.
+15. No burst of valid entries cuts off a client who has signed in and keeps reading.
 
 ## Other rules
 - There's one tree of logger names. A service signs in at a name in it, such as `shop`, and logs at or below that name.
 - Both services and watchers need a token.
 - At the start, only the names of tokens are checked. A token with a space in it, or one too long for a greeting of 1024 bytes, is accepted and never works. So is a pair in the wrong order, if its secret happens to be a valid name, as a hex one is.
-- In a burst, an entry waits for the hub to write earlier ones only if there's 16 times its size to spare, which at 256 MB is about 50 of the largest entries at once. The rest are published straight away, so that no service is cut off, and even a fast watcher can be told of drops.
+- An entry is large if it takes over 32 KiB as it's sent, with its line endings. While a service waits for memory for one, its later entries wait too, and that time doesn't count as its silence.
 - Among entries of one level, the oldest is dropped first.
 - An entry is delivered when the hub takes it to write to the watcher's connection. Watchers don't acknowledge entries.
 - An entry that's over the size limit isn't cut short. It's dropped whatever its level, and the watchers who wanted it are told, as is the service.

@@ -9,8 +9,9 @@ pub const max_size = 256 << 10
 // The largest N in `log+N`.
 pub const max_more_lines = 100_000
 
-// An entry's first line. `more_lines` is how many follow it, as in a stack trace.
-pub data Header { more_lines: Size, level: Level, logger: Str, text: [u8] }
+// What an entry's first line begins with, which takes `size` bytes. `more_lines` is how many lines
+// follow it, as in a stack trace.
+pub data Header { more_lines: Size, level: Level, logger: Text, size: Int }
 
 pub table Mistake | message: Str {
   not_an_entry    | "expected: log[+LINES] LEVEL LOGGER TEXT"
@@ -33,7 +34,7 @@ pub fn parse_header(line: [u8], service: Str) -> Header {
   level = Level.from_name(level_word.utf8() else fail Mistake.bad_level) else fail Mistake.bad_level
   logger = names.parse(name_word.utf8() else fail Mistake.bad_name) else fail Mistake.bad_name
   if not names.is_within(logger, service) { fail Mistake.not_your_logger }
-  Header { more_lines, level, logger, text: text else [] }
+  Header { more_lines, level, logger, size: line.size - (text?.size else 0) }
 }
 
 // Parses a first line that has no end. Without the space after it, its logger could be cut short.
@@ -48,22 +49,34 @@ fn parse_verb(verb: [u8]) -> Size? {
   Size.of(try (try verb.strip_prefix("log+")).parse_digits(10))
 }
 
-// `instance` is the one that the entry's service signed in with.
-pub fn first_line(header: Header, instance: Instance?) -> Text {
+// An entry as a watcher is sent it. `text` is the rest of its first line, `later` is its other
+// lines with their endings, and `instance` is the one that its service signed in with.
+pub fn format(header: Header, text: [u8], later: [u8], instance: Instance?) -> Text {
+  claim result.starts_with(first_line(header, text, instance))
+
+  var message = first_line(header, text, instance)
+  lines = later.strip_suffix("\n") else return message
+  for line in lines.split('\n') { message.add(later_line(without_cr(line))) }
+  message
+}
+
+pub fn without_cr(line: [u8]) -> [u8] { line.strip_suffix("\r") else line }
+
+pub fn first_line(header: Header, text: [u8], instance: Instance?) -> Text {
   claim if is_harmless(header.logger) { is_one_line(result) }
   claim if instance is some(word) {
-    result.ends_with(" {names.show(header.logger)}@{word} {printable(header.text)}\n")
+    result.ends_with(" {names.show(header.logger)}@{word} {printable(text)}\n")
   } else {
-    result.ends_with(" {names.show(header.logger)} {printable(header.text)}\n")
+    result.ends_with(" {names.show(header.logger)} {printable(text)}\n")
   }
 
   more = if header.more_lines > 0 { "+{header.more_lines}" } else { "" }
   logger = names.show(header.logger)
-  "log{more} {header.level.name} {logger}{scope.suffix(instance)} {printable(header.text)}\n"
+  "log{more} {header.level.name} {logger}{scope.suffix(instance)} {printable(text)}\n"
 }
 
 // The bar keeps a line of a stack trace from passing for an entry, or for one of the hub's lines.
-pub fn later_line(line: [u8]) -> Text {
+fn later_line(line: [u8]) -> Text {
   claim result.starts_with("| ") and is_one_line(result)
 
   "| {printable(line)}\n"

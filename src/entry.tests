@@ -1,4 +1,7 @@
-fn relay(line: [u8]) -> Text { first_line(parse_header(line, "shop"), none) }
+fn relay(line: [u8]) -> Text {
+  header = parse_header(line, "shop")
+  first_line(header, line[header.size..], none)
+}
 
 expect relay("log warn shop.db slow: 2 s") == "log warn shop.db slow: 2 s\n"
 expect relay("log+2 warn shop a") == "log+2 warn shop a\n"
@@ -10,7 +13,7 @@ expect relay("log off shop a") fails :bad_level
 expect relay("log warn shopping a") fails :not_your_logger
 expect relay("log warn * a") fails :not_your_logger
 
-expect first_line(parse_header("log+1 warn * a", ""), "web-1") == "log+1 warn *@web-1 a\n"
+expect first_line(parse_header("log+1 warn * a", ""), "a", "web-1") == "log+1 warn *@web-1 a\n"
 
 test "an unfinished line has a header only if it's valid up to the space after its logger" {
   expect parse_unfinished(each("log warn shop.db ", "log+9 warn shop.db a b"), "shop")?.logger

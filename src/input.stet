@@ -1,23 +1,30 @@
-// What a service has sent. The listener's own reads won't do, since they end a turn early, and at a
-// shutdown they wait for the rest of a line.
+// What a service has sent. The listener's own reads won't do, since they end a turn early, take
+// whatever memory a line needs, and at a shutdown wait for the rest of it.
 import net
 import sockets
 import tasks
 import server/listener { EndReason }
+import ./entry { without_cr }
+import ./room
 import ./shutdown { Shutdown }
-
-const read_size = 32 << 10
 
 // How long a service may be silent within an entry.
 const read_timeout = 1m
 
+// It holds one entry at a time, as it was sent, and whatever has been read beyond that.
 pub type Input {
   socket: net.ConnId,
   bytes: List<u8>,
-  next: Size = 0,  // where the unread bytes begin
+  start: Size = 0,       // of the entry
+  next: Size = 0,        // where its next line begins
+  entry_size: Size = 0,  // so far, with one byte for each line's ending
+  place: room.Place? = none,
   allowance: Int? = none,  // At a shutdown, how many more bytes may have come before the signal.
   pub readonly is_out_of_time: Bool = false,  // whether a shutdown left some of it unread
 }
+
+// `over` holds the size that the entry can't pass.
+pub type Fit = fits | over(Size)
 
 // Takes over from the listener, which may have read more than the greeting.
 pub fn take_over(edit connection: listener.Connection) -> Input {
@@ -27,49 +34,69 @@ pub fn take_over(edit connection: listener.Connection) -> Input {
   Input { socket: connection.socket, bytes }
 }
 
-pub fn Input.unread(self) -> [u8] { @bytes[@next..] }
+fn Input.unread(self) -> [u8] { @bytes[@next..] }
 
-// Waits for the first byte of the next entry.
+// Lets go of the last entry, and waits for the first byte of the next.
 pub fn Input.begin_entry(edit self) fails EndReason {
+  @discard()
   if @unread().is_empty() { @fill(forever) }
   @check_time()
 }
 
-// Returns the next line without its LF or CR LF. Returns none, and leaves the line unread, if it's
-// longer than `room`.
-pub fn Input.read_line(edit self, room: Int) -> List<u8>? fails EndReason {
+// Adds the next line to the entry. If it doesn't fit, that line is left unread.
+pub fn Input.add_line(edit self) -> Fit fails EndReason {
   var end = 0
   loop {
     end += @unread()[end..].find_or_end('\n')
-    line = without_cr(@unread()[..end])
-    if line.size > room { return none }
+    size = @entry_size + without_cr(@unread()[..end]).size
+    if size > entry.max_size { return :over(entry.max_size) }
     if end < @unread().size {
-      whole = copy line
       @next += end + 1
-      return whole
+      @entry_size = size + 1
+      return :fits
+    }
+
+    if @place is none and @bytes.size - @start >= room.small_size {
+      @place = room.wait_for_place() else return :over(room.small_size)
     }
 
     @fill(read_timeout)
   }
 }
 
-fn without_cr(line: [u8]) -> [u8] { line.strip_suffix("\r") else line }
+// As much of the entry's first line as there is.
+pub fn Input.first_line(self) -> [u8] { without_cr(@bytes[@start..].cut('\n').0) }
 
+// The entry's other lines, with their endings.
+pub fn Input.later_lines(self) -> [u8] { @bytes[@start..@next].cut('\n').1 else [] }
+
+// Discards the entry so far, and its next line.
 pub fn Input.skip_line(edit self) fails EndReason {
   loop {
-    if @unread().find('\n') is some(end) {
-      @next += end + 1
-      return
-    }
-
-    @next = @bytes.size
+    end = @unread().find('\n')
+    @next = if end is some(at) { @next + at + 1 } else { @bytes.size }
+    @discard()
+    if end is not none { return }
     @fill(read_timeout)
   }
+}
+
+fn Input.discard(edit self) {
+  if @place is not none {
+    @bytes = copy @unread()
+    @next = 0
+    @place = none
+  }
+
+  @start = @next
+  @entry_size = 0
 }
 
 fn Input.fill(edit self, timeout: Duration) fails EndReason {
-  @bytes.remove_range(0, @next)
-  @next = 0
+  @bytes.remove_range(0, @start)
+  @next -= @start
+  @start = 0
+  read_size = if @place is none { room.small_size - @bytes.size } else { room.small_size }
   _ = tasks.yield_now()
   if not Shutdown.has_reached(:reading) {
     outcome = tasks.cancel_on_wake(shutdown.phase_changed, () => {
@@ -85,13 +112,13 @@ fn Input.fill(edit self, timeout: Duration) fails EndReason {
     }
   }
 
-  @fill_with_what_arrived()
+  @fill_with_what_arrived(read_size)
   @check_time()
 }
 
 // A service may never stop sending, but what came before the signal had to fit in the system's
 // buffer.
-fn Input.fill_with_what_arrived(edit self) fails EndReason {
+fn Input.fill_with_what_arrived(edit self, read_size: Int) fails EndReason {
   allowance = @allowance else most_buffered(@socket)
   if allowance <= 0 { fail :draining }
   match Net.read_some(@socket, edit @bytes, read_size) {
@@ -108,8 +135,8 @@ fn most_buffered(socket: net.Conn) -> Int {
   if option is :ok(:number(size)) { 2 * size } else { Int.max_value() }
 }
 
-// This is only called when there's input to give up on.
-fn Input.check_time(edit self) fails EndReason {
+// Call this only when there's input to give up on.
+pub fn Input.check_time(edit self) fails EndReason {
   claim if fails { @is_out_of_time and Shutdown.leave_unread called }
 
   if not Shutdown.has_reached(:stopping) { return }

@@ -9,6 +9,7 @@ import server/listener
 import ./backlog { Capacity }
 import ./hub { Hub }
 import ./name as names
+import ./room { Room }
 import ./roster { Roster }
 import ./shutdown { Shutdown }
 import ./talk
@@ -19,9 +20,9 @@ data Options is cli.Cli {
 }
 
 // The exit code is 2 for a bad option or setting, and 1 for any other failure.
-fn main() { run(hub.backlog_capacity) }
+fn main() { run(hub.backlog_capacity, room.places_that_fit()) }
 
-fn run(capacity: Capacity) {
+fn run(capacity: Capacity, large_entries: Size) {
   Options { listen: address } = cli.read<Options>("tailhub")
   access = talk.Access {
     services: read_service_tokens(),
@@ -30,6 +31,7 @@ fn run(capacity: Capacity) {
 
   with Hub = hub.new(seats_that_fit(capacity), capacity),
       Roster = roster.new(),
+      Room = room.new(large_entries),
       Rivals = turns.new(),
       Shutdown = shutdown.new() {
     has_listened = listener.serve(

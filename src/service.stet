@@ -1,13 +1,12 @@
 // A service's connection.
 import net
-import runtime
 import tasks
 import server/listener
 import ./backlog { Message }
 import ./ending
 import ./entry
 import ./hub { Hub }
-import ./input as inputs { Input }
+import ./input as inputs { Fit, Input }
 import ./levels
 import ./name { descends_from }
 import ./replies { Replies }
@@ -18,10 +17,6 @@ import ./turns
 
 const write_timeout = 1m
 
-// An entry that waits to be published takes three times its size, counting its line and the
-// connection's buffer. It waits only if this many times is free, which leaves most for the others.
-const memory_margin = 16
-
 // However the connection ends, even in a panic, the service is no longer listed.
 unique type Listing { id: Int } cleanup Roster.remove(id)
 
@@ -31,18 +26,14 @@ pub fn serve(edit connection: listener.Connection, service: Scope) fails listene
   _listing = Listing { id: Roster.add(service) }
   connection.write_timeout = write_timeout
   socket = connection.socket
-  var input = inputs.take_over(edit connection)
   with Replies = replies.new(hub.demand_changed) {
     Replies.add("ok\n")
-    (reason, unsent) = tasks.race(
-      () => read_entries(edit input, service) catch reason { some(reason) },
-      () => write_levels(socket, service),
-    )
+    (reason, unsent) =
+      tasks.race(() => read_service(edit connection, service), () => write_levels(socket, service))
 
     if reason is :aborted { fail :aborted }
     var last = unsent else fail :aborted
     last.extend(Replies.take_all())
-    if input.is_out_of_time { last.extend(shutdown.unread_error) }
     ending.finish(edit connection, last, reason)
   }
 }
@@ -77,6 +68,15 @@ fn has_output(seen_version: Int?) -> Bool {
   Replies.size() > 0 or seen_version != Hub.demand_version()
 }
 
+// Returns why the reading ended, having let go of all that it held.
+fn read_service(edit connection: listener.Connection, service: Scope) -> listener.EndReason? {
+  _reader = shutdown.start_reading()
+  var input = inputs.take_over(edit connection)
+  reason = read_entries(edit input, service) catch ended { some(ended) }
+  if input.is_out_of_time { Replies.add(shutdown.unread_error) }
+  reason
+}
+
 // Publishes each entry as it arrives. It returns at a line that isn't one, since there's no telling
 // where the next begins.
 fn read_entries(edit input: Input, service: Scope) -> listener.EndReason? {
@@ -85,7 +85,6 @@ fn read_entries(edit input: Input, service: Scope) -> listener.EndReason? {
     after receive_entry(_, _) returned _ { turns.pass_if_due called }
   }
 
-  _reader = shutdown.start_reading()
   var spent = 0
   loop {
     input.begin_entry()
@@ -122,9 +121,9 @@ fn receive_entry(edit input: Input, service: Scope) -> Int {
   // It shows the instance that its connection signed in with.
   claim before Hub.publish(_, _, _, published) {
     if published is some(whole) {
-      last entry.first_line(_, shown) returned line
+      last entry.format(_, _, _, shown) returned text
         and shown == service.instance
-        and whole.starts_with(line)
+        and whole == text
     }
   }
 
@@ -135,28 +134,16 @@ fn receive_entry(edit input: Input, service: Scope) -> Int {
   // Once its level and logger are understood, watchers hear of an entry, however the reading ends.
   claim entry.parse_header never returned _ or Hub.publish called
 
-  line = input.read_line(entry.max_size) catch reason {
-    if entry.parse_unfinished(input.unread(), service.name) is some(header) {
+  fit = input.add_line() catch reason {
+    if entry.parse_unfinished(input.first_line(), service.name) is some(header) {
       count_drop(header, service)
     }
 
     fail reason
   }
 
-  first = line else {
-    start = copy input.unread().first_items(entry.max_size)
-    header = accept_header(start, service)
-    skip_entry(edit input, unread_lines: header.more_lines + 1) catch ended {
-      count_drop(header, service)
-      fail ended
-    }
-
-    count_drop(header, service)
-    return entry.max_size
-  }
-
-  header = accept_header(first, service)
-  message = read_message(edit input, service, header, first.size) catch reason {
+  header = accept_header(input.first_line(), service)
+  message = read_message(edit input, service, header, fit) catch reason {
     count_drop(header, service)
     fail reason
   }
@@ -165,36 +152,27 @@ fn receive_entry(edit input: Input, service: Scope) -> Int {
   if message is some(whole) { backlog.cost(whole) } else { entry.max_size }
 }
 
-// Reads an entry's further lines. Returns none, having skipped them, if it's too large.
-fn read_message(
-  edit input: Input,
-  service: Scope,
-  header: entry.Header,
-  first_size: Size,
-) -> Message? {
-  var message = entry.first_line(header, service.instance), size = first_size
-  for done in 0..header.more_lines {
-    // The line break before this line counts too.
-    line = input.read_line(entry.max_size - size - 1) else {
-      skip_entry(edit input, unread_lines: header.more_lines - done)
+// Reads an entry's further lines. Returns none, having skipped the rest, if it doesn't fit.
+fn read_message(edit input: Input, service: Scope, header: entry.Header, first: Fit) -> Message? {
+  for done in 0..=header.more_lines {
+    fit = if done == 0 { first } else { input.add_line() }
+    if fit is :over(limit) {
+      for _ in done..=header.more_lines { input.skip_line() }
+      Replies.add("error an entry over {limit} bytes was dropped\n")
       return none
     }
-
-    size += 1 + line.size
-    message.add(entry.later_line(line))
   }
 
-  let_writes_catch_up(message.size)
-  Frozen.of(message)
+  // Formatting can make it several times larger, so that's left until nothing has to wait.
+  let_writes_catch_up()
+  input.check_time()
+  text = input.first_line()[header.size..]
+  Frozen.of(entry.format(header, text, input.later_lines(), service.instance))
 }
 
 // Many services can overfill a backlog with one entry each, so taking turns isn't enough. This
 // waits for the hub's own writing, and never for a watcher to read.
-fn let_writes_catch_up(entry_size: Size) {
-  if not Hub.owes_a_write() { return }
-
-  // If memory is short, it's better for watchers to count drops than for services to be cut off.
-  _room = runtime.reserve(memory_margin * entry_size, is_lasting: false) else return
+fn let_writes_catch_up() {
   _ = hub.writes_caught_up.wait_until(forever, () => {
     not Hub.owes_a_write() or Shutdown.has_reached(:stopping)
   })
@@ -214,12 +192,6 @@ fn accept_header(line: [u8], service: Scope) -> entry.Header {
   }
 
   header
-}
-
-// Skips the rest of an entry that's too large.
-fn skip_entry(edit input: Input, unread_lines: Int) {
-  for _ in 0..unread_lines { input.skip_line() }
-  Replies.add("error an entry over {entry.max_size} bytes was dropped\n")
 }
 
 // Has the watchers who want an entry count it as dropped.

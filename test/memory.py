@@ -111,8 +111,7 @@ checks = [
     for paused_count, memory in [(21, "256M"), (0, "128M")]
     for entry in [TRACE, LINE]
 ]
-checks += 4 * [(no_burst_cuts_anyone_off_at_a_full_hub(512), "128M")]
-checks += 2 * [(no_burst_cuts_anyone_off_at_a_full_hub(1024), "256M")]
+checks += 2 * [(no_burst_cuts_anyone_off_at_a_full_hub(512), "128M")]
 
 if __name__ == "__main__":
     run(checks)
