@@ -127,6 +127,15 @@ fn receive_entry(edit input: Input, service: Scope) -> Int {
     }
   }
 
+  // If any of its lines didn't fit or didn't come, it's published only as a drop.
+  claim before Hub.publish(_, _, _, published) {
+    if published is not none {
+      Input.skip_line never called
+        and Input.add_line never failed
+        and every Input.add_line(_) returned fit { fit is :fits }
+    }
+  }
+
   // No count can keep watchers in the dark for more than 100,000 lines.
   claim before read_message(_, _, _, _) { has_believable_count() }
   claim before Input.skip_line(_) { has_believable_count() }
