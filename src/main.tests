@@ -1212,6 +1212,23 @@ test "a shutdown sends what was waiting to a watcher who has typed half a comman
   })
 }
 
+test "a shutdown sends what was waiting to a watcher whose commands are waiting for room"
+    with scenarios {
+  with_server(() => {
+    slow = start_watcher_behind(30)
+    slow.add("stats\n".repeat(5500))
+    wait(100ms)
+    (_, text) = tasks.all(
+      () => send_sigterm(),
+      () => {
+        wait(500ms)
+        read_to_end(slow)
+      },
+    )
+    expect text.count("log debug ") == 30 and text.ends_with("x\nbye\n")
+  })
+}
+
 test "a shutdown waits only a few seconds for a watcher who isn't reading" with scenarios {
   with_server(() => {
     stuck = start_watcher_behind(30)

@@ -128,6 +128,7 @@ fn read_commands(edit connection: listener.Connection, seat: Seat) -> listener.E
     line = connection.read_line(max_line_size)
     room = max_unsent_replies + longest_list
     if not hub.news_for(seat.id).wait_until(1s, () => Replies.size() < room) {
+      if tasks.is_canceled() { fail listener.EndReason.aborted }  // It hasn't had its second.
       Replies.add("error too many unread replies\n")
       return none
     }
