@@ -90,6 +90,21 @@ def services_that_are_yet_to_be_let_in_are_read_too(hub):
         assert text == entries + b"log fatal shop down\n" * 200 + b"bye\n", (len(text), text[-40:])
 
 
+def services_that_have_gone_are_read_too(hub):
+    ann, shops = watcher("watch shop info"), [service("shop") for _ in range(20)]
+    entries = b"log info shop x\n" * 3_000
+    with frozen(hub):
+        for shop in shops:
+            shop.socket.sendall(entries)
+            while acknowledged(shop.socket, len(entries)) < len(entries):
+                time.sleep(0.01)
+            shop.socket.setsockopt(socket.SOL_SOCKET, socket.SO_LINGER, struct.pack("ii", 1, 0))
+            shop.close()
+        hub.terminate()
+    [text] = shut_down(hub, [ann])
+    assert accounted_for(text) == 60_000 and text.endswith(b"x\nbye\n")
+
+
 def accounted_for(text):
     """How many entries a watcher had or counted."""
     drops = re.findall(rb"^dropped (\d+) ", text, re.MULTILINE)
@@ -179,6 +194,7 @@ checks = 3 * [
     (an_endless_stream_is_read_as_far_as_the_signal, "2G"),
 ]
 checks += 8 * [(a_plain_bye_means_that_nothing_was_missed, "2G")]
+checks += [(services_that_have_gone_are_read_too, "2G")]
 checks += [(everyone_is_told_if_there_is_too_much_to_read, "2G")]
 
 if __name__ == "__main__":
