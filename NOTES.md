@@ -17,7 +17,7 @@ None.
 11. From the `ok` to my `pause` until the `ok` to my `resume`, or a shutdown, I get no entry.
 12. Pausing and resuming never change which entries match for me, the order that they come in, or what any service is asked for.
 13. Once the hub has read an entry's level and logger, each watcher who wants it gets it whole or counts it as dropped, once.
-14. If I get `bye` without `error entries were left unread`, each entry that I wanted and that had reached the hub by the signal was delivered or counted as dropped. That leaves out what a service sent after a line that ended its connection.
+14. If I get `bye` without `error entries were left unread`, each entry that I wanted and that had reached the hub by the signal was delivered or counted as dropped. That leaves out what a service sent after a bad line, or within too high an N, since those aren't read as entries.
 15. No burst of valid entries cuts off a client who has signed in and keeps reading.
 
 ## Other rules
@@ -48,4 +48,4 @@ None.
 - A watcher who has left may keep its seat until its last write ends.
 - A watcher whose connection breaks, or who is disconnected for not reading, may have part of an entry. The last line then lacks its LF, or there are fewer lines than `log+N` said.
 - At a shutdown, entries that arrive after the signal may be published too, but nobody is told of those that aren't. A service that's still sending when the four seconds are up counts as having entries unread, unless the hub has read twice its socket's buffer since the signal.
-- At a shutdown, the hub answers the commands that have arrived, and then reads no more. A service that had finished gets no `bye` once all its entries have been read.
+- At a shutdown, the hub answers the commands that have arrived, while there's room for their replies, and then reads no more. A service that had finished gets no `bye` once all its entries have been read.

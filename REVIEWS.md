@@ -1,4 +1,5 @@
 # Reviews
+Bugs 1 to 4 have since been fixed, and an entry that's unfinished, for too high an N or a missing LF, now counts as dropped. The other gaps remain.
 
 ## 2027-01-07, at 6596373
 Two bugs, both seen on the built program over loopback, on four cores. Both depend on timing, so repeat each run.

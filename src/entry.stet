@@ -62,7 +62,7 @@ pub fn format(header: Header, text: [u8], later: [u8], instance: Instance?) -> T
 
 pub fn without_cr(line: [u8]) -> [u8] { line.strip_suffix("\r") else line }
 
-pub fn first_line(header: Header, text: [u8], instance: Instance?) -> Text {
+fn first_line(header: Header, text: [u8], instance: Instance?) -> Text {
   claim if is_harmless(header.logger) { is_one_line(result) }
   claim if instance is some(word) {
     result.ends_with(" {names.show(header.logger)}@{word} {printable(text)}\n")

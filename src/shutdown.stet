@@ -1,6 +1,8 @@
 // The order of a shutdown: first the services are read, and then the watchers get the last of it.
 // Left to itself, the listener would tell idle clients only once the busy ones had used up its
 // time.
+must only panic explicitly
+
 import net { Signal }
 import tasks
 import server/listener

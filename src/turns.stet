@@ -6,7 +6,7 @@ must only panic explicitly
 import tasks
 
 // What the entries of one round cost, as a backlog counts them. It's about 150 short ones.
-pub const round_cost = 32 << 10
+const round_cost = 32 << 10
 
 pub shared port Rivals = Count { add, remove, count }
 
