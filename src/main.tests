@@ -221,6 +221,15 @@ test "a watcher's mistake is explained, and changes nothing" with scenarios {
   })
 }
 
+test "any spaces and tabs can separate words, but an empty line isn't a command" with scenarios {
+  with_server(() => {
+    expect send("ann", "  watcher\t{watcher_token} \n") == "ok\n"
+    expect send("ann", "watch  shop\tinfo\r\n") == "ok\n"
+    expect send("ann", "\n") == usage_error
+    expect send("ann", "levels\n") == "levels shop=info\n"
+  })
+}
+
 test "a watcher can set 100 loggers, and then still change or unset them" with scenarios {
   with_server(() => {
     start_watcher("ann")
@@ -571,6 +580,18 @@ test "an entry that's too large is counted by just the watchers who wanted it" w
   })
 }
 
+test "an entry that's too large gets its error even if nobody wants it" with scenarios {
+  with_server(() => {
+    start_watcher("ann", ["watch shop info"])
+    _ = start_service("shop")
+    expect send("shop", "log debug shop {"x".repeat(262_144)}\n")
+      == "error an entry over 262144 bytes was dropped\n"
+    expect send("shop", "log info shop next\n") == ""
+    expect receive("ann") == "log info shop next\n"
+    expect_counts("ann", delivered: 1, dropped: 0)
+  })
+}
+
 const too_many_lines = "error an entry can have at most 100000 more lines\n"
 
 // Checks that a watcher has nothing more to read, and has these counts.
@@ -656,17 +677,17 @@ test "no count over the limit goes unnoticed, whatever comes with it" (
   })
 }
 
-// Signs in as shop on a plain socket, and reads the welcome.
-fn connect_shop() -> net.Conn {
+// Signs in with shop's token on a plain socket, and reads the welcome.
+fn connect_shop(name: Str = "shop") -> net.Conn {
   shop = net.connect("127.0.0.1", scenarios.port)
-  shop.add("service shop {shop_token}\n")
+  shop.add("service {name} {shop_token}\n")
   expect read_arrived(shop).starts_with("ok\nlevels ")
   shop
 }
 
 // Has a new service send `text` and finish. Returns what it's told.
-fn send_and_finish(text: Str) -> Text {
-  shop = connect_shop()
+fn send_and_finish(text: Str, name: Str = "shop") -> Text {
+  shop = connect_shop(name)
   shop.add(text)
   Net.shutdown(shop)
   read_to_end(shop)
@@ -706,6 +727,46 @@ test "a line with no LF counts as dropped if its logger is whole" with scenarios
     expect send_and_finish("log info shop ok\n") == ""
     expect receive("ann") == "log info shop ok\n"
     expect_counts("ann", delivered: 1, dropped: 2)
+  })
+}
+
+test "an unfinished entry is counted by those who want it when its connection ends" with scenarios {
+  with_server(() => {
+    start_watcher("a", ["watch shop info"])
+    start_watcher("b")
+    shop = connect_shop()
+    shop.add("log+1 error shop boom\n")
+    wait(1s)
+    expect send("a", "unwatch shop\n") == "ok\n"
+    expect send("b", "watch shop error\n") == "ok\n"
+    Net.shutdown(shop)
+    expect read_to_end(shop) == "levels shop=off\nlevels shop=error\n{unfinished}"
+    expect receive("b") == "dropped 1 error=1\n"
+    expect_counts("a", delivered: 0, dropped: 0)
+  })
+}
+
+test "a replica's unfinished entry is counted by just those who watch it, even if they're paused"
+    with scenarios {
+  with_server(() => {
+    start_watcher("a", ["watch shop@web-1 info", "pause"])
+    start_watcher("b", ["watch shop info", "watch shop@web-1 off"])
+    expect send_and_finish("log error shop boom", name: "shop@web-1") == unfinished
+    expect receive("a") == ""
+    expect send("a", "stats\n")
+      == "dropped 1 error=1\nstats matched=1 delivered=0 waiting=0 dropped=1\n"
+    expect_counts("b", delivered: 0, dropped: 0)
+  })
+}
+
+test "a bad line with no LF is just unfinished, and counts only if its mistake is a wild count"
+    with scenarios {
+  with_server(() => {
+    start_watcher("ann", ["watch * info"])
+    expect send_and_finish("log error mail boom") == unfinished
+    expect_counts("ann", delivered: 0, dropped: 0)
+    expect send_and_finish("log+100001 error shop boom") == unfinished
+    expect receive("ann") == "dropped 1 error=1\n"
   })
 }
 
@@ -1175,6 +1236,17 @@ test "a shutdown says goodbye, and doesn't wait for idle clients" with scenarios
     expect since.exit_codes() == [0]
     expect checkpoint().at - since.at < 1000
     for name in ["ann", "shop"] { expect_last_reply(name, "", "bye\n") }
+  })
+}
+
+test "half a command, half a greeting and silence each get just a bye" with scenarios {
+  with_server(() => {
+    start_watcher("ann")
+    expect send("ann", "sta") == "" and send("typing", "wat") == "" and receive("silent") == ""
+    since = checkpoint()
+    send_sigterm()
+    expect since.exit_codes() == [0]
+    for name in ["ann", "typing", "silent"] { expect_last_reply(name, "", "bye\n") }
   })
 }
 

@@ -1,11 +1,14 @@
 #!/usr/bin/env python3
 """Sends the built hub bursts of large entries while it has little memory."""
+import collections
 import concurrent.futures
 import random
 import re
+import select
 import socket
+import time
 
-from load import at_once, fields, run, send_all, service, take_every_seat, watcher
+from load import WATCHER_TOKEN, Client, at_once, fields, run, send_all, service, take_every_seat, watcher
 
 TRACE = b"log+1 error mail boom\n" + b"x" * 250_000 + b"\n"
 LINE = b"log error mail " + b"x" * 250_000 + b"\n"
@@ -106,12 +109,44 @@ def no_burst_cuts_anyone_off_at_a_full_hub(connections):
     return check
 
 
+def a_shutdown_frees_the_memory_that_a_large_entry_waits_for(hub):
+    ann, stalled = watcher("watch shop info"), [service("shop") for _ in range(16)]
+    for shop in stalled:
+        shop.socket.sendall(b"log warn shop " + b"x" * 40_000)
+    time.sleep(0.5)
+    entries = [b"log fatal shop " + b"x" * 40_000 + b"\n", b"log info shop after\n"]
+    waiting = service("shop")
+    waiting.socket.sendall(b"".join(entries))
+    assert select.select([ann.socket], [], [], 1)[0] == []
+
+    hub.terminate()
+    *lines, last = ann.lines.readlines()
+    drops = [fields(line) for line in lines if line.startswith(b"dropped ")]
+    assert [line for line in lines if not line.startswith(b"dropped ")] == entries
+    assert sum(map(collections.Counter, drops), collections.Counter()) == {"warn": 16}
+    assert last == b"bye\n" and waiting.lines.read() == b"bye\n"
+    for shop in stalled:
+        assert shop.lines.read() == b"error unfinished entry\nbye\n"
+    assert hub.wait(10) == 0
+
+
+def services_can_take_every_connection(_hub):
+    shops = [service("shop") for _ in range(512)]
+    assert all(shop.welcome == b"ok\n" for shop in shops)
+    assert Client(f"watcher {WATCHER_TOKEN}").welcome == b"error the hub is full\n"
+    assert send_and_finish(shops[0], b"") == []
+    time.sleep(1)
+    watcher()
+
+
 checks = [
     (burst_from_500(paused_count, entry), memory)
     for paused_count, memory in [(21, "256M"), (0, "128M")]
     for entry in [TRACE, LINE]
 ]
 checks += 2 * [(no_burst_cuts_anyone_off_at_a_full_hub(512), "128M")]
+checks += [(a_shutdown_frees_the_memory_that_a_large_entry_waits_for, "128M")]
+checks += [(services_can_take_every_connection, "128M")]
 
 if __name__ == "__main__":
     run(checks)
