@@ -23,8 +23,14 @@ pub type Input {
   pub readonly is_out_of_time: Bool = false,  // whether a shutdown left some of it unread
 }
 
-// `over` holds the size that the entry can't pass.
-pub type Fit = fits | over(Size)
+// Whether a line could be added to its entry.
+pub type Fit = fits | refused(Refusal)
+
+// `limit` is the size that the entry has passed. It has no memory if it got no place in room.stet.
+pub table Refusal | limit: Size {
+  too_large       | entry.max_size
+  no_memory       | room.small_size
+}
 
 // Takes over from the listener, which may have read more than the greeting.
 pub fn take_over(edit connection: listener.Connection) -> Input {
@@ -49,7 +55,7 @@ pub fn Input.add_line(edit self) -> Fit fails EndReason {
   loop {
     end += @unread()[end..].find_or_end('\n')
     size = @entry_size + without_cr(@unread()[..end]).size
-    if size > entry.max_size { return :over(entry.max_size) }
+    if size > entry.max_size { return :refused(:too_large) }
     if end < @unread().size {
       @next += end + 1
       @entry_size = size + 1
@@ -57,7 +63,7 @@ pub fn Input.add_line(edit self) -> Fit fails EndReason {
     }
 
     if @place is none and @bytes.size - @start >= room.small_size {
-      @place = room.wait_for_place() else return :over(room.small_size)
+      @place = room.wait_for_place() else return :refused(:no_memory)
     }
 
     @fill(read_timeout)

@@ -6,7 +6,7 @@ import ./backlog { Message }
 import ./ending
 import ./entry
 import ./hub { Hub }
-import ./input as inputs { Fit, Input }
+import ./input as inputs { Fit, Input, Refusal }
 import ./levels
 import ./name { descends_from }
 import ./replies { Replies }
@@ -17,8 +17,20 @@ import ./turns
 
 const write_timeout = 1m
 
+// What a skipped entry costs of a service's turn. Its real size isn't kept, but it was a large one,
+// so this ends the turn, as publishing it would have.
+const skipping_cost = entry.max_size
+
 // However the connection ends, even in a panic, the service is no longer listed.
 unique type Listing { id: Int } cleanup Roster.remove(id)
+
+// How the reading of an entry ended, once its level and logger were known. Unless it's whole, the
+// watchers who want it count it as dropped.
+type Outcome =
+  | whole(Message)
+  | skipped(Refusal)  // The service can go on to its next entry.
+  | too_many_lines
+  | unfinished(listener.EndReason)
 
 // Reading and writing are separate tasks, so that new levels don't wait for the end of an entry,
 // and a write that's stuck, or that fails, costs none of the entries that have arrived.
@@ -105,8 +117,8 @@ fn read_entries(edit input: Input, service: Scope) -> listener.EndReason? {
   }
 }
 
-// Reads one entry, publishes it and returns its cost. Nothing is published until the last line is
-// here, so no watcher can get part of an entry.
+// Reads one entry, publishes it and returns what it cost of the service's turn. Nothing is
+// published until the last line is here, so no watcher can get part of an entry.
 fn receive_entry(edit input: Input, service: Scope) -> Int {
   // Whatever its size, an entry is published once at most, as the logger and level that it gave.
   claim Hub.publish.calls.size <= 1
@@ -137,42 +149,76 @@ fn receive_entry(edit input: Input, service: Scope) -> Int {
   }
 
   // No count can keep watchers in the dark for more than 100,000 lines.
-  claim before read_message(_, _, _, _) { has_believable_count() }
+  claim before read_later_lines(_, _, _) { has_believable_count() }
   claim before Input.skip_line(_) { has_believable_count() }
 
   // Once its level and logger are understood, watchers hear of an entry, however the reading ends.
   claim entry.parse_header never returned _ or Hub.publish called
 
-  fit = input.add_line() catch reason {
-    if entry.parse_unfinished(input.first_line(), service.name) is some(header) {
-      count_drop(header, service)
-    }
-
-    fail reason
-  }
-
-  header = accept_header(input.first_line(), service)
-  message = read_message(edit input, service, header, fit) catch reason {
-    count_drop(header, service)
-    fail reason
-  }
-
+  (header, outcome) = read_entry(edit input, service)
+  message = if outcome is :whole(whole) { some(whole) } else { none }
   Hub.publish(header.logger, service.instance, header.level, message)
-  if message is some(whole) { backlog.cost(whole) } else { entry.max_size }
+  match outcome {
+    :whole(whole) => backlog.cost(whole)
+    :skipped(refusal) => {
+      Replies.add("error an entry over {refusal.limit} bytes was dropped\n")
+      skipping_cost
+    }
+    :too_many_lines => fail entry.Mistake.too_many_lines
+    :unfinished(reason) => fail reason
+  }
 }
 
-// Reads an entry's further lines. Returns none, having skipped the rest, if it doesn't fit.
-fn read_message(edit input: Input, service: Scope, header: entry.Header, first: Fit) -> Message? {
-  for done in 0..=header.more_lines {
-    fit = if done == 0 { first } else { input.add_line() }
-    if fit is :over(limit) {
-      for _ in done..=header.more_lines { input.skip_line() }
-      Replies.add("error an entry over {limit} bytes was dropped\n")
-      return none
-    }
+spec fn has_believable_count() -> Bool {
+  last entry.parse_header returned parsed and parsed.more_lines <= 100_000
+}
+
+// Fails only if the entry has no level and logger that watchers could count it under.
+fn read_entry(edit input: Input, service: Scope) -> (entry.Header, Outcome) {
+  first = input.add_line() catch reason {
+    header = entry.parse_unfinished(input.first_line(), service.name) else fail reason
+    return (header, :unfinished(reason))
   }
 
-  // Formatting can make it several times larger, so that's left until nothing has to wait.
+  // A wild count would swallow the entries that follow.
+  header = entry.parse_header(input.first_line(), service.name)
+  if header.more_lines > entry.max_more_lines { return (header, :too_many_lines) }
+
+  outcome: Outcome = match read_later_lines(edit input, header.more_lines, first) {
+    :fits => :whole(wait_and_format(edit input, header, service))
+    :refused(refusal) => :skipped(refusal)
+  } catch reason {
+    :unfinished(reason)
+  }
+
+  (header, outcome)
+}
+
+// Adds lines for as long as they fit. If one doesn't, even the first, it skips the whole entry.
+fn read_later_lines(edit input: Input, count: Size, first: Fit) -> Fit {
+  claim if succeeds and result is :fits {
+    first is :fits
+      and Input.skip_line never called
+      and Input.add_line never failed
+      and every Input.add_line(_) returned added { added is :fits }
+  }
+
+  var fit = first, left = count
+  while fit is :fits and left > 0 {
+    fit = input.add_line()
+    left -= 1
+  }
+
+  // The line that was refused is still unread too.
+  if fit is :refused(_) {
+    for _ in 0..left + 1 { input.skip_line() }
+  }
+
+  fit
+}
+
+// Formatting can make an entry several times larger, so it's left until nothing has to wait.
+fn wait_and_format(edit input: Input, header: entry.Header, service: Scope) -> Message {
   let_writes_catch_up()
   input.check_time()
   text = input.first_line()[header.size..]
@@ -185,25 +231,4 @@ fn let_writes_catch_up() {
   _ = hub.writes_caught_up.wait_until(forever, () => {
     not Hub.owes_a_write() or Shutdown.has_reached(:stopping)
   })
-}
-
-spec fn has_believable_count() -> Bool {
-  last entry.parse_header returned parsed and parsed.more_lines <= 100_000
-}
-
-// Parses a first line, and refuses a wild count, which would swallow the entries that follow. The
-// watchers who wanted that entry count it as dropped.
-fn accept_header(line: [u8], service: Scope) -> entry.Header {
-  header = entry.parse_header(line, service.name)
-  if header.more_lines > entry.max_more_lines {
-    count_drop(header, service)
-    fail entry.Mistake.too_many_lines
-  }
-
-  header
-}
-
-// Has the watchers who want an entry count it as dropped.
-fn count_drop(header: entry.Header, service: Scope) {
-  Hub.publish(header.logger, service.instance, header.level, none)
 }
