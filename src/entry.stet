@@ -9,6 +9,9 @@ pub const max_size = 256 << 10
 // The largest N in `log+N`.
 pub const max_more_lines = 100_000
 
+// `log` or `log+N`, the level and the logger. A space follows each.
+const header_words = 3
+
 // What an entry's first line begins with, which takes `size` bytes. `more_lines` is how many lines
 // follow it, as in a stack trace.
 pub data Header { more_lines: Size, level: Level, logger: Text, size: Int }
@@ -39,7 +42,7 @@ pub fn parse_header(line: [u8], service: Str) -> Header {
 
 // Parses a first line that has no end. Without the space after it, its logger could be cut short.
 pub fn parse_unfinished(line: [u8], service: Str) -> Header? {
-  if line.split(' ').count() < 4 { return none }
+  if line.count(byte => byte == ' ') < header_words { return none }
   parse_header(line, service) catch _ { none }
 }
 

@@ -46,7 +46,7 @@ fn Input.unread(self) -> [u8] { @bytes[@next..] }
 pub fn Input.begin_entry(edit self) fails EndReason {
   @discard()
   if @unread().is_empty() { @fill(forever) }
-  @check_time()
+  @report_unread_if_out_of_time()
 }
 
 // Adds the next line to the entry. If it doesn't fit, that line is left unread.
@@ -98,11 +98,15 @@ fn Input.discard(edit self) {
   @entry_size = 0
 }
 
+// Reads more, or fails with the reason that no more will come.
 fn Input.fill(edit self, timeout: Duration) fails EndReason {
   @bytes.remove_range(0, @start)
   @next -= @start
   @start = 0
   read_size = if @place is none { room.small_size - @bytes.size } else { room.small_size }
+
+  // Turns end only between entries, and a read needn't wait. So without this, a service that sent
+  // one endless line could keep the core. It comes first, since a shutdown may begin meanwhile.
   _ = tasks.yield_now()
   if not Shutdown.has_reached(:reading) {
     outcome = tasks.cancel_on_wake(shutdown.phase_changed, () => {
@@ -119,7 +123,7 @@ fn Input.fill(edit self, timeout: Duration) fails EndReason {
   }
 
   @fill_with_what_arrived(read_size)
-  @check_time()
+  @report_unread_if_out_of_time()
 }
 
 // A service may never stop sending, but what came before the signal had to fit in the system's
@@ -141,8 +145,10 @@ fn most_buffered(socket: net.Conn) -> Int {
   if option is :ok(:number(size)) { 2 * size } else { Int.max_value() }
 }
 
-// Call this only when there's input to give up on.
-pub fn Input.check_time(edit self) fails EndReason {
+// Once a shutdown's time for reading is up, this gives up on the service's input. That service and
+// every watcher then get `error entries were left unread` before their `bye`, so call it only when
+// there's input to give up on.
+pub fn Input.report_unread_if_out_of_time(edit self) fails EndReason {
   claim if fails { @is_out_of_time and Shutdown.leave_unread called }
 
   if not Shutdown.has_reached(:stopping) { return }

@@ -220,7 +220,7 @@ fn read_later_lines(edit input: Input, count: Size, first: Fit) -> Fit {
 // Formatting can make an entry several times larger, so it's left until nothing has to wait.
 fn wait_and_format(edit input: Input, header: entry.Header, service: Scope) -> Message {
   let_writes_catch_up()
-  input.check_time()
+  input.report_unread_if_out_of_time()
   text = input.first_line()[header.size..]
   Frozen.of(entry.format(header, text, input.later_lines(), service.instance))
 }
