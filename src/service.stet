@@ -3,7 +3,7 @@ import net
 import tasks
 import server/listener
 import ./backlog { Message }
-import ./ending
+import ./ending { Cause }
 import ./entry
 import ./hub { Hub }
 import ./input as inputs { Fit, Input, Refusal }
@@ -40,13 +40,10 @@ pub fn serve(edit connection: listener.Connection, service: Scope) fails listene
   socket = connection.socket
   with Replies = replies.new(hub.demand_changed) {
     Replies.add("ok\n")
-    (reason, unsent) =
+    (cause, unsent) =
       tasks.race(() => read_service(edit connection, service), () => write_levels(socket, service))
 
-    if reason is :aborted { fail :aborted }
-    var last = unsent else fail :aborted
-    last.extend(Replies.take_all())
-    ending.finish(edit connection, last, reason)
+    ending.finish(edit connection, ending.still_owed(cause, unsent), cause)
   }
 }
 
@@ -81,17 +78,17 @@ fn has_output(seen_version: Int?) -> Bool {
 }
 
 // Returns why the reading ended, having let go of all that it held.
-fn read_service(edit connection: listener.Connection, service: Scope) -> listener.EndReason? {
+fn read_service(edit connection: listener.Connection, service: Scope) -> Cause {
   _reader = shutdown.start_reading()
   var input = inputs.take_over(edit connection)
-  reason = read_entries(edit input, service) catch ended { some(ended) }
+  cause = read_entries(edit input, service) catch reason { :ended(reason) }
   if input.is_out_of_time { Replies.add(shutdown.unread_error) }
-  reason
+  cause
 }
 
 // Publishes each entry as it arrives. It returns at a line that isn't one, since there's no telling
 // where the next begins.
-fn read_entries(edit input: Input, service: Scope) -> listener.EndReason? {
+fn read_entries(edit input: Input, service: Scope) -> Cause {
   // However much input has arrived, it asks between any two entries whether its turn is over.
   claim before receive_entry(_, _) {
     after receive_entry(_, _) returned _ { turns.pass_if_due called }
@@ -104,11 +101,11 @@ fn read_entries(edit input: Input, service: Scope) -> listener.EndReason? {
       match problem {
         entry.Mistake(mistake) => {
           Replies.add("error {mistake.message}\n")
-          return none
+          return :mistake
         }
         listener.EndReason(reason) => {
           Replies.add("error unfinished entry\n")
-          return reason
+          return :ended(reason)
         }
       }
     }

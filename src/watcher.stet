@@ -5,7 +5,7 @@ import tasks
 import server/listener
 import ./backlog { PerLevel, Tally }
 import ./demand { WatcherId }
-import ./ending
+import ./ending { Cause }
 import ./hub { Hub, News }
 import ./levels { Level, Threshold }
 import ./name as names
@@ -78,7 +78,7 @@ fn set_time(socket: net.Conn, option: sockets.SocketOption, time: Duration) {
 fn follow(edit connection: listener.Connection, seat: Seat) fails listener.EndReason {
   // A goodbye follows all that was waiting, and says whether entries were left unread.
   claim before ending.finish(_, text, why) {
-    if why is :draining {
+    if why is :ended(:draining) {
       last Hub.has_news(id) returned false
         and id == seat.id
         and last Shutdown.has_left_unread returned is_any_unread
@@ -87,27 +87,28 @@ fn follow(edit connection: listener.Connection, seat: Seat) fails listener.EndRe
   }
 
   socket = connection.socket
-  (reason, unsent) = tasks.race(() => obey(edit connection, seat), () => write_news(socket, seat))
+  (cause, unsent) = tasks.race(() => obey(edit connection, seat), () => write_news(socket, seat))
 
   // The last write can be slow too, and the services shouldn't go on sending meanwhile.
   Hub.withdraw(seat.id)
-  if reason is :aborted { fail :aborted }
-  var last = unsent else fail :aborted
-  last.extend(Replies.take_all())
+  var last = ending.still_owed(cause, unsent)
 
   // At a shutdown, what's still waiting goes out now, ahead of the goodbye.
-  while reason is :draining and Hub.has_news(seat.id) {
+  while cause is :ended(:draining) and Hub.has_news(seat.id) {
     ending.send(connection, last)
     last = news_text(Hub.take_news(seat.id, batch_size)).into_bytes()
   }
 
-  if reason is :draining and Shutdown.has_left_unread() { last.extend(shutdown.unread_error) }
-  ending.finish(edit connection, last, reason)
+  if cause is :ended(:draining) and Shutdown.has_left_unread() {
+    last.extend(shutdown.unread_error)
+  }
+
+  ending.finish(edit connection, last, cause)
 }
 
 // Returns why the watcher's commands ended. A shutdown ends any pause, and its choices then stay in
 // force until the services have been read.
-fn obey(edit connection: listener.Connection, seat: Seat) -> listener.EndReason? {
+fn obey(edit connection: listener.Connection, seat: Seat) -> Cause {
   socket = connection.socket
   shutdown.interrupt(socket, () => read_commands(edit connection, seat)) catch reason {
     if reason is :draining {
@@ -115,12 +116,12 @@ fn obey(edit connection: listener.Connection, seat: Seat) -> listener.EndReason?
       shutdown.wait_for(:flushing)
     }
 
-    some(reason)
+    :ended(reason)
   }
 }
 
 // Carries out each command as it arrives. It returns if the watcher leaves too many replies unread.
-fn read_commands(edit connection: listener.Connection, seat: Seat) -> listener.EndReason? {
+fn read_commands(edit connection: listener.Connection, seat: Seat) -> Cause {
   // A list of services can be over the limit by itself, so there's room for one besides.
   var longest_list = 0
   loop {
@@ -130,7 +131,7 @@ fn read_commands(edit connection: listener.Connection, seat: Seat) -> listener.E
     if not hub.news_for(seat.id).wait_until(1s, () => Replies.size() < room) {
       if tasks.is_canceled() { fail listener.EndReason.aborted }  // It hasn't had its second.
       Replies.add("error too many unread replies\n")
-      return none
+      return :mistake
     }
 
     command = parse_command(line.utf8_lossy()) catch mistake {
