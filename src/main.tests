@@ -42,6 +42,65 @@ fn start_service(name: Str) -> Text {
   reply.strip_prefix("ok\n") else panic("{name} wasn't let in")
 }
 
+// Opens a plain socket, and sends `text`. Unlike a named connection, it reads only when it's told
+// to.
+fn connect(text: Str = "") -> net.Conn {
+  socket = net.connect("127.0.0.1", scenarios.port)
+  if not text.is_empty() { socket.add(text) }
+  socket
+}
+
+// Returns what has arrived on a plain socket, once the hub has had a moment to act.
+fn read_arrived(socket: net.Conn) -> Text {
+  var bytes = List<u8>()
+  while tasks.limit_waits(10ms, () => Net.read(socket, edit bytes, 1 << 16)) is :ok(_) {}
+  bytes.utf8_lossy()
+}
+
+// Returns all that arrives until the hub closes the connection, which it mustn't reset.
+fn read_to_end(socket: net.Conn) -> Text {
+  var bytes = List<u8>()
+  while tasks.limit_waits(5s, () => socket.next()) is some(more) { bytes.append(more) }
+  bytes.utf8_lossy()
+}
+
+// Sends SIGTERM, and returns all that a client gets if it starts reading `delay` later.
+fn shut_down_and_read(socket: net.Conn, delay: Duration = 0s) -> Text {
+  (_, text) = tasks.all(
+    () => send_sigterm(),
+    () => {
+      wait(delay)
+      read_to_end(socket)
+    },
+  )
+  text
+}
+
+// Signs in on a plain socket, sends the commands and reads each `ok`.
+fn connect_watcher(commands: [Str]) -> net.Conn {
+  socket = connect("watcher {watcher_token}\n{commands.join("\n")}\n")
+  expect read_arrived(socket) == "ok\n".repeat(1 + commands.size)
+  socket
+}
+
+fn service_greeting(name: Str = "shop", token: Str = shop_token) -> Text {
+  "service {name} {token}\n"
+}
+
+// Signs in on a plain socket, and reads the welcome.
+fn connect_shop(name: Str = "shop") -> net.Conn {
+  shop = connect(service_greeting(name))
+  expect read_arrived(shop).starts_with("ok\nlevels ")
+  shop
+}
+
+// These sign in all at once, and leave their welcomes unread.
+fn connect_shops(count: Size) -> List<net.Conn> {
+  shops = List.filled_by(count, _ => connect(service_greeting()))
+  wait(1s)
+  shops
+}
+
 test "a watcher and a service sign in with their own tokens" with scenarios {
   with_server(() => {
     expect send("a", "watcher {watcher_token}\n") == "ok\n"
@@ -387,8 +446,7 @@ test "a service that pauses within a stack trace hears that its watcher has gone
 test "a service that never reads holds nobody up, and is dropped after a minute" with scenarios {
   with_server(() => {
     start_watcher("ann")
-    deaf = net.connect("127.0.0.1", scenarios.port)
-    deaf.add("service shop {shop_token}\n")
+    deaf = connect(service_greeting())
     _ = start_service("mail")
 
     // Each of these makes a longer `levels` line, and together they fill its socket.
@@ -402,13 +460,6 @@ test "a service that never reads holds nobody up, and is dropped after a minute"
     wait(70s)
     expect Net.peek(deaf) is :broken
   })
-}
-
-// Returns what has arrived on a plain socket, once the hub has had a moment to act.
-fn read_arrived(socket: net.Conn) -> Text {
-  var bytes = List<u8>()
-  while tasks.limit_waits(10ms, () => Net.read(socket, edit bytes, 1 << 16)) is :ok(_) {}
-  bytes.utf8_lossy()
 }
 
 // Has the hub write more `levels` lines to shop than its socket can hold.
@@ -426,11 +477,8 @@ type Turns = List<Turn> where it.size <= 20
 test "entries and levels never wait for each other" (turns: Turns, is_reading: Bool)
     with scenarios {
   with_server(() => {
-    ann = net.connect("127.0.0.1", scenarios.port)
-    shop = net.connect("127.0.0.1", scenarios.port)
-    ann.add("watcher {watcher_token}\nwatch shop info\n")
-    expect read_arrived(ann) == "ok\nok\n"
-    shop.add("service shop {shop_token}\n")
+    ann = connect_watcher(["watch shop info"])
+    shop = connect(service_greeting())
     expect read_arrived(shop) == "ok\nlevels shop=info\n"
     if not is_reading { fill_socket_of_shop() }
 
@@ -460,8 +508,7 @@ test "entries and levels never wait for each other" (turns: Turns, is_reading: B
 test "a service that ends during a stuck write gets whole lines, and then its goodbye"
     with scenarios {
   with_server(() => {
-    shop = net.connect("127.0.0.1", scenarios.port)
-    shop.add("service shop {shop_token}\n")
+    shop = connect_shop()
     fill_socket_of_shop()
     is_shutdown = each(false, true)
     (_, text) = tasks.all(
@@ -677,14 +724,6 @@ test "no count over the limit goes unnoticed, whatever comes with it" (
   })
 }
 
-// Signs in with shop's token on a plain socket, and reads the welcome.
-fn connect_shop(name: Str = "shop") -> net.Conn {
-  shop = net.connect("127.0.0.1", scenarios.port)
-  shop.add("service {name} {shop_token}\n")
-  expect read_arrived(shop).starts_with("ok\nlevels ")
-  shop
-}
-
 // Has a new service send `text` and finish. Returns what it's told.
 fn send_and_finish(text: Str, name: Str = "shop") -> Text {
   shop = connect_shop(name)
@@ -871,19 +910,10 @@ test "a watcher who is behind is still answered, with counts of just what it has
 // A watcher of shop's debug entries who has been sent `count` large ones, and has read none. It has
 // a plain socket, since `send` would read too.
 fn start_watcher_behind(count: Size) -> net.Conn {
-  socket = net.connect("127.0.0.1", scenarios.port)
-  socket.add("watcher {watcher_token}\nwatch shop debug\n")
-  wait(1s)
+  socket = connect_watcher(["watch shop debug"])
   expect start_service("shop") == "levels shop=debug\n"
   expect send("shop", large_entries("debug", count)) == ""
   socket
-}
-
-// Returns all that arrives until the hub closes the connection, which it mustn't reset.
-fn read_to_end(socket: net.Conn) -> Text {
-  var bytes = List<u8>()
-  while tasks.limit_waits(5s, () => socket.next()) is some(more) { bytes.append(more) }
-  bytes.utf8_lossy()
 }
 
 test "a watcher who isn't reading can turn a flood off and on, and loses nothing" with scenarios {
@@ -896,10 +926,10 @@ test "a watcher who isn't reading can turn a flood off and on, and loses nothing
     expect receive("shop") == "levels shop=warn\n"
 
     // The replies come in order, between two entries.
-    (_, text) = tasks.all(() => send_sigterm(), () => read_to_end(slow))
+    text = shut_down_and_read(slow)
     replies = "levels shop=debug\nok\nok\n"
     expect text.contains("x\n{replies}log ")
-    expect text.replace(replies, "") == "ok\nok\n{large_entries("debug", 30)}bye\n"
+    expect text.replace(replies, "") == "{large_entries("debug", 30)}bye\n"
   })
 }
 
@@ -916,7 +946,7 @@ test "a watcher who leaves while it's behind takes its wishes along at once" wit
     text = read_to_end(slow)
     entries = large_entries("debug", text.count("log debug "))
     goodbye = if is_too_long { "error line too long\n" } else { "" }
-    expect text == "ok\nok\n{entries}levels shop=debug\n{goodbye}"
+    expect text == "{entries}levels shop=debug\n{goodbye}"
   })
 }
 
@@ -926,7 +956,7 @@ test "stats that are asked for during a stuck write come after the losses that t
     slow = start_watcher_behind(500)
     slow.add("stats\n")
     wait(1s)
-    (_, text) = tasks.all(() => send_sigterm(), () => read_to_end(slow))
+    text = shut_down_and_read(slow)
     (before, after) = text.cut_text("stats ")
     stats = (after else panic("no stats")).lines()[0]
     expect field(stats, "dropped") == dropped_in(before, "debug") > 0
@@ -1028,7 +1058,7 @@ test "replies never split a stack trace, and counts hold, however reads and writ
     })
 
     entries = headers.map(header => "{header}| {frame}\n").join("")
-    expect without_stats(text) == ("ok\nok\n{entries}bye\n", 6)
+    expect without_stats(text) == ("{entries}bye\n", 6)
   })
 }
 
@@ -1037,14 +1067,6 @@ test "replies never split a stack trace, and counts hold, however reads and writ
 fn main_with_small_backlogs() -> u8 {
   run(4 << 10, room.places_that_fit()) catch _ { return 1 }
   0
-}
-
-fn connect_shops(count: Size) -> List<net.Conn> {
-  shops = List.filled_by(count, _ => net.connect("127.0.0.1", scenarios.port))
-  for shop in shops { shop.add("service shop {shop_token}\n") }
-
-  wait(1s)
-  shops
 }
 
 fn send_at_once(shops: [net.Conn], entries: Str) {
@@ -1110,8 +1132,7 @@ test "a burst takes few writes, however many services share it" (
 test "a watcher who stalls or goes in the middle of a burst holds up no service" with scenarios {
   scenarios.run(main_with_small_backlogs, settings: usual_settings, () => {
     start_watcher("ann", ["watch * fatal"])
-    slow = net.connect("127.0.0.1", scenarios.port)
-    slow.add("watcher {watcher_token}\nwatch * debug\n")
+    slow = connect_watcher(["watch * debug"])
     shops = connect_shops(10)
     last = "log fatal shop last\n"
     simulate(only: [], () => {
@@ -1273,14 +1294,8 @@ test "a shutdown sends what was waiting to a watcher who has typed half a comman
     slow = start_watcher_behind(8)
     slow.add("sta")
     wait(1s)
-    (_, text) = tasks.all(
-      () => send_sigterm(),
-      () => {
-        wait(each(1s, 2900ms))
-        read_to_end(slow)
-      },
-    )
-    expect text == "ok\nok\n{large_entries("debug", 8)}bye\n"
+    text = shut_down_and_read(slow, delay: each(1s, 2900ms))
+    expect text == "{large_entries("debug", 8)}bye\n"
   })
 }
 
@@ -1290,13 +1305,7 @@ test "a shutdown sends what was waiting to a watcher whose commands are waiting 
     slow = start_watcher_behind(30)
     slow.add("stats\n".repeat(5500))
     wait(100ms)
-    (_, text) = tasks.all(
-      () => send_sigterm(),
-      () => {
-        wait(500ms)
-        read_to_end(slow)
-      },
-    )
+    text = shut_down_and_read(slow, delay: 500ms)
     expect text.count("log debug ") == 30 and text.ends_with("x\nbye\n")
   })
 }
@@ -1331,17 +1340,12 @@ test "whatever others are doing, a watcher's entries start at a shutdown, with t
   is_paused: Bool,
 ) with scenarios {
   with_server(() => {
-    ann = net.connect("127.0.0.1", scenarios.port)
-    ann.add("watcher {watcher_token}\nwatch shop debug\n{if is_paused { "pause\n" } else { "" }}")
-    expect read_arrived(ann).starts_with("ok\nok\n")
+    ann = connect_watcher(
+      if is_paused { ["watch shop debug", "pause"] } else { ["watch shop debug"] }
+    )
     _ = start_service("shop")
     _ = send("shop", large_entries("debug", 10))
-    _sockets = bystanders.map(bystander => {
-      socket = net.connect("127.0.0.1", scenarios.port)
-      socket.add(bystander.sent)
-      socket
-    })
-
+    _sockets = bystanders.map(bystander => connect(bystander.sent))
     wait(1s)
     since = checkpoint()
     (_, text) = tasks.all(
@@ -1367,16 +1371,13 @@ test "entries that have reached the hub come before a plain bye, in any order of
 ) with scenarios {
   with_server(() => {
     start_watcher("ann", if is_paused { ["watch shop info", "pause"] } else { ["watch shop info"] })
-    shops = senders.map(sender => {
-      if sender.is_welcomed { connect_shop() } else { net.connect("127.0.0.1", scenarios.port) }
-    })
-
+    shops = senders.map(sender => if sender.is_welcomed { connect_shop() } else { connect() })
     entry = "log info shop x\n"
     simulate(only: [], () => {
       // Otherwise, what's sent may still be on its way at the signal.
       fake_net.Network.set_faults(fake_net.no_faults)
       for i, sender in senders {
-        greeting = if sender.is_welcomed { "" } else { "service shop {shop_token}\n" }
+        greeting = if sender.is_welcomed { "" } else { service_greeting() }
         send_at_once(shops[i..i + 1], greeting + entry.repeat(100 * sender.count))
         if sender.finishes { Net.shutdown(shops[i]) }
       }
@@ -1471,8 +1472,7 @@ test "a service is listed until its connection ends, however it ends" with scena
   with_server(() => {
     start_watcher("ann")
     _ = start_service("shop@web-1")
-    twin = net.connect("127.0.0.1", scenarios.port)
-    twin.add("service shop@web-1 {shop_token}\n")
+    twin = connect_shop("shop@web-1")
     wait(1h)
     expect send("ann", "services\n") == "services shop@web-1=2\n"
     match each(Departure.all) {
@@ -1513,17 +1513,12 @@ test "a list of over 256 KiB comes whole, and doesn't cut off a watcher who is b
   with_server(() => {
     slow = start_watcher_behind(30)
     words = List.filled_by(900, i => "{"a".repeat(200)}@{i.zero_pad(100)}")
-    _replicas = words.map(word => {
-      replica = net.connect("127.0.0.1", scenarios.port)
-      replica.add("service {word} {any_service_token}\n")
-      replica
-    })
-
+    _replicas = words.map(word => connect(service_greeting(word, any_service_token)))
     wait(5s)
     slow.add("services\nunwatch shop\n")
     expect receive("shop") == "levels shop=off\n"
     wait(5s)
-    (_, text) = tasks.all(() => send_sigterm(), () => read_to_end(slow))
+    text = shut_down_and_read(slow)
     expect text.ends_with("x\nbye\n")
     expect text.contains("x\nservices {words.join("=1 ")}=1 shop=1\nok\n")
   })
@@ -1749,15 +1744,14 @@ test "pause and resume can be repeated, and take no argument" with scenarios {
 test "a pause is one connection's, and one who leaves during it gets no entry" with scenarios {
   with_server(() => {
     _ = start_service(web_1)
-    ann = net.connect("127.0.0.1", scenarios.port)
-    ann.add("watcher {watcher_token}\nwatch shop info\npause\n")
+    ann = connect_watcher(["watch shop info", "pause"])
     expect receive(web_1) == "levels shop=info\n"
     start_watcher("bob", ["watch shop warn"])
     expect send(web_1, "log warn shop one\n") == ""
     expect receive("bob") == "log warn shop@web-1 one\n"
     Net.shutdown(ann)
     expect receive(web_1) == "levels shop=warn\n"
-    expect read_to_end(ann) == "ok\nok\nok\n"
+    expect read_to_end(ann) == ""
   })
 }
 
@@ -1821,7 +1815,7 @@ test "a pause during a stuck write comes after what was on its way, and holds th
     wait(1s)
     text = read_arrived(slow)
     count = text.count("log debug ")
-    expect 0 < count < 30 and text == "ok\nok\n{large_entries("debug", count)}ok\n"
+    expect 0 < count < 30 and text == "{large_entries("debug", count)}ok\n"
     slow.add("resume\n")
     expect read_arrived(slow)
       == "ok\n" + large_entries("debug", 30).trim_prefix(large_entries("debug", count))
@@ -1843,8 +1837,7 @@ test "a paused watcher who is cut off gets no entry, and the next starts unpause
 
 test "a watcher who pauses in the middle of a burst holds up no service" with scenarios {
   scenarios.run(main_with_small_backlogs, settings: usual_settings, () => {
-    ann = net.connect("127.0.0.1", scenarios.port)
-    ann.add("watcher {watcher_token}\nwatch * debug\n")
+    ann = connect_watcher(["watch * debug"])
     shops = connect_shops(6)
     entries = "log debug shop {"x".repeat(1000)}\n".repeat(3)
     simulate(only: [], () => {
@@ -1873,11 +1866,7 @@ fn without_pauses(text: Str) -> Text {
 test "watchers who pause while services send get nothing meanwhile, and the same in the end"
     with scenarios {
   with_server(() => {
-    watchers = List.filled_by(3, _ => net.connect("127.0.0.1", scenarios.port))
-    for socket in watchers {
-      socket.add("watcher {watcher_token}\nwatch shop debug\n")
-      expect read_arrived(socket) == "ok\nok\n"
-    }
+    watchers = List.filled_by(3, _ => connect_watcher(["watch shop debug"]))
 
     // The large frames fill the watchers' sockets.
     frame = "x".repeat(each(1, 20_000))
