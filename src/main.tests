@@ -348,8 +348,8 @@ test "a service's bad line closes its connection, and reaches nobody" with scena
   })
 }
 
-// `count` entries of 10 KB, numbered from 0. A backlog holds about 400.
-fn large_entries(level: Str, count: Size) -> Text {
+// `count` entries of 10 KB, numbered from 0. A backlog holds about 400 of them.
+fn numbered_entries(level: Str, count: Size) -> Text {
   List.filled_by(count, i => "log {level} shop {i} {"x".repeat(10_000)}\n").join("")
 }
 
@@ -365,7 +365,7 @@ test "a watcher who falls behind loses debug entries, is told, and delays nobody
     start_watcher("slow", ["watch shop debug"])
     start_watcher("other", ["watch shop fatal"])
     _ = start_service("shop")
-    _ = send("shop", large_entries("error", 100) + large_entries("debug", 500))
+    _ = send("shop", numbered_entries("error", 100) + numbered_entries("debug", 500))
     _ = send("shop", "log fatal shop down\n")
     expect receive("other") == "log fatal shop down\n"
 
@@ -383,8 +383,8 @@ test "losses of several levels are reported in one line, with their total" with 
     _ = start_service("shop")
 
     // The errors leave no room for any of the others.
-    _ = send("shop", large_entries("error", 30) + large_entries("debug", 10))
-    _ = send("shop", large_entries("info", 2) + large_entries("error", 450))
+    _ = send("shop", numbered_entries("error", 30) + numbered_entries("debug", 10))
+    _ = send("shop", numbered_entries("info", 2) + numbered_entries("error", 450))
     text = receive("slow")
     lost_errors = 480 - text.count("log error ")
     expect text.lines().filter(line => not line.starts_with("log error "))
@@ -396,7 +396,7 @@ test "a watcher who stops reading for two minutes is dropped, with its wishes" w
   with_server(() => {
     start_watcher("stuck", ["watch shop debug"])
     _ = start_service("shop")
-    expect send("shop", large_entries("debug", 30)) == ""
+    expect send("shop", numbered_entries("debug", 30)) == ""
     wait(110s)
     expect receive("shop") == ""
     wait(30s)
@@ -433,7 +433,7 @@ test "a service hears of a change that came in the middle of its stack trace" wi
   })
 }
 
-test "a service that pauses within a stack trace hears that its watcher has gone" with scenarios {
+test "a service that stalls within a stack trace hears that its watcher has gone" with scenarios {
   with_server(() => {
     start_watcher("ann", ["watch shop debug"])
     _ = start_service("shop")
@@ -467,6 +467,20 @@ fn fill_socket_of_shop() {
   start_watcher("filler")
   for i in 0..40 {
     _ = send("filler", "watch shop.{"x".repeat(150)}{i} trace\n")
+  }
+}
+
+// What can end the connection of one of shop's services.
+type Ending = finishes | resets | stalls | never_reads | shutdown
+
+// A service that stalls or never reads is cut off only once its minute has passed.
+fn begin_ending(shop: net.Conn, ending: Ending) {
+  match ending {
+    :finishes => Net.shutdown(shop)
+    :resets => net.reset(shop)
+    :stalls => {}
+    :never_reads => fill_socket_of_shop()
+    :shutdown => send_sigterm()
   }
 }
 
@@ -811,7 +825,6 @@ test "a bad line with no LF is just unfinished, and counts only if its mistake i
 
 type EntryKind = one_line | trace | long_line | long_trace
 type EntryKinds = List<EntryKind> where it.size <= 2
-type Ending = finishes | resets | stalls | never_reads | shutdown
 
 // What a service sends. The long ones are over the limit on size.
 fn EntryKind.sent(self, line_end: Str) -> Text {
@@ -846,16 +859,8 @@ test "wherever and however a connection ends, each entry whose logger was read i
     shop = connect_shop()
     shop.add(earlier.map(kind => kind.sent(line_end)).join("") + part)
     wait(1s)
-    match ending {
-      :finishes => Net.shutdown(shop)
-      :resets => net.reset(shop)
-      :stalls => wait(70s)
-      :shutdown => send_sigterm()
-      :never_reads => {
-        fill_socket_of_shop()
-        wait(70s)
-      }
-    }
+    begin_ending(shop, ending)
+    if ending is :stalls | :never_reads { wait(70s) }
 
     delivered = earlier.count(kind => kind is :one_line | :trace)
     oversize = earlier.size - delivered
@@ -890,7 +895,7 @@ test "a watcher who is behind is still answered, with counts of just what it has
   with_server(() => {
     start_watcher("slow", ["watch shop debug"])
     _ = start_service("shop")
-    _ = send("shop", "log trace shop unwanted\n" + large_entries("debug", 500))
+    _ = send("shop", "log trace shop unwanted\n" + numbered_entries("debug", 500))
 
     text = send("slow", "stats\n")
     (before, after) = text.cut_text("stats ")
@@ -907,12 +912,12 @@ test "a watcher who is behind is still answered, with counts of just what it has
   })
 }
 
-// A watcher of shop's debug entries who has been sent `count` large ones, and has read none. It has
-// a plain socket, since `send` would read too.
+// A watcher of shop's debug entries who has been sent `count` numbered ones, and has read none. It
+// has a plain socket, since `send` would read too.
 fn start_watcher_behind(count: Size) -> net.Conn {
   socket = connect_watcher(["watch shop debug"])
   expect start_service("shop") == "levels shop=debug\n"
-  expect send("shop", large_entries("debug", count)) == ""
+  expect send("shop", numbered_entries("debug", count)) == ""
   socket
 }
 
@@ -929,7 +934,7 @@ test "a watcher who isn't reading can turn a flood off and on, and loses nothing
     text = shut_down_and_read(slow)
     replies = "levels shop=debug\nok\nok\n"
     expect text.contains("x\n{replies}log ")
-    expect text.replace(replies, "") == "{large_entries("debug", 30)}bye\n"
+    expect text.replace(replies, "") == "{numbered_entries("debug", 30)}bye\n"
   })
 }
 
@@ -944,7 +949,7 @@ test "a watcher who leaves while it's behind takes its wishes along at once" wit
     // It still gets the rest of the entry that it was in, and its replies, even if it's slow.
     wait(90s)
     text = read_to_end(slow)
-    entries = large_entries("debug", text.count("log debug "))
+    entries = numbered_entries("debug", text.count("log debug "))
     goodbye = if is_too_long { "error line too long\n" } else { "" }
     expect text == "{entries}levels shop=debug\n{goodbye}"
   })
@@ -1275,7 +1280,7 @@ test "a shutdown first sends a watcher what was waiting for it" with scenarios {
   with_server(() => {
     start_watcher("slow", ["watch shop debug"])
     _ = start_service("shop")
-    _ = send("shop", large_entries("debug", 500))
+    _ = send("shop", numbered_entries("debug", 500))
     (_, text) = tasks.all(
       () => send_sigterm(),
       () => {
@@ -1295,7 +1300,7 @@ test "a shutdown sends what was waiting to a watcher who has typed half a comman
     slow.add("sta")
     wait(1s)
     text = shut_down_and_read(slow, delay: each(1s, 2900ms))
-    expect text == "{large_entries("debug", 8)}bye\n"
+    expect text == "{numbered_entries("debug", 8)}bye\n"
   })
 }
 
@@ -1344,7 +1349,7 @@ test "whatever others are doing, a watcher's entries start at a shutdown, with t
       if is_paused { ["watch shop debug", "pause"] } else { ["watch shop debug"] }
     )
     _ = start_service("shop")
-    _ = send("shop", large_entries("debug", 10))
+    _ = send("shop", numbered_entries("debug", 10))
     _sockets = bystanders.map(bystander => connect(bystander.sent))
     wait(1s)
     since = checkpoint()
@@ -1357,7 +1362,7 @@ test "whatever others are doing, a watcher's entries start at a shutdown, with t
         read_to_end(ann)
       },
     )
-    expect text == "{large_entries("debug", 10)}bye\n"
+    expect text == "{numbered_entries("debug", 10)}bye\n"
     expect since.exit_codes() == [0] and checkpoint().at - since.at < 10_000
   })
 }
@@ -1466,8 +1471,6 @@ test "a watcher can list the services that could log at or below a logger" with 
   })
 }
 
-type Departure = resets | finishes | stalls | miscounts | never_reads
-
 test "a service is listed until its connection ends, however it ends" with scenarios {
   with_server(() => {
     start_watcher("ann")
@@ -1475,13 +1478,15 @@ test "a service is listed until its connection ends, however it ends" with scena
     twin = connect_shop("shop@web-1")
     wait(1h)
     expect send("ann", "services\n") == "services shop@web-1=2\n"
-    match each(Departure.all) {
-      :resets => net.reset(twin)
-      :finishes => Net.shutdown(twin)
-      :stalls => twin.add("log+1 error shop boom\n")
-      :miscounts => twin.add("log+100001 error shop boom\n")
-      :never_reads => fill_socket_of_shop()
-    }
+    (last_words, ending) = each(
+      ("", Ending.resets),
+      ("", Ending.finishes),
+      ("", Ending.never_reads),
+      ("log+1 error shop boom\n", Ending.stalls),
+      ("log+100001 error shop boom\n", Ending.stalls),
+    )
+    twin.add(last_words)
+    begin_ending(twin, ending)
 
     _ = receive("shop@web-1")  // This one reads, and so stays.
     wait(70s)
@@ -1796,14 +1801,15 @@ test "a pause that overfills a backlog costs the least severe entries, and delay
     start_watcher("bob", ["watch shop fatal"])
     _ = start_service("shop")
     last = "log fatal shop down\n"
-    expect send("shop", large_entries("error", 100) + large_entries("debug", 500) + last) == ""
+    expect send("shop", numbered_entries("error", 100) + numbered_entries("debug", 500) + last)
+      == ""
     expect receive("bob") == last
     wait(5m)
     expect receive("ann") == "" and receive("shop") == ""
 
     text = send("ann", "resume\n")
-    kept = large_entries("debug", 500).trim_prefix(large_entries("debug", 187))
-    expect text == "ok\ndropped 187 debug=187\n{large_entries("error", 100)}{kept}{last}"
+    kept = numbered_entries("debug", 500).trim_prefix(numbered_entries("debug", 187))
+    expect text == "ok\ndropped 187 debug=187\n{numbered_entries("error", 100)}{kept}{last}"
   })
 }
 
@@ -1815,10 +1821,10 @@ test "a pause during a stuck write comes after what was on its way, and holds th
     wait(1s)
     text = read_arrived(slow)
     count = text.count("log debug ")
-    expect 0 < count < 30 and text == "{large_entries("debug", count)}ok\n"
+    expect 0 < count < 30 and text == "{numbered_entries("debug", count)}ok\n"
     slow.add("resume\n")
     expect read_arrived(slow)
-      == "ok\n" + large_entries("debug", 30).trim_prefix(large_entries("debug", count))
+      == "ok\n" + numbered_entries("debug", 30).trim_prefix(numbered_entries("debug", count))
   })
 }
 
@@ -1868,7 +1874,7 @@ test "watchers who pause while services send get nothing meanwhile, and the same
   with_server(() => {
     watchers = List.filled_by(3, _ => connect_watcher(["watch shop debug"]))
 
-    // The large frames fill the watchers' sockets.
+    // The long frames fill the watchers' sockets.
     frame = "x".repeat(each(1, 20_000))
     shops = connect_shops(2)
     simulate(only: [], () => {
