@@ -4,10 +4,13 @@ import net
 import shlex
 import tasks
 import server/scenarios { checkpoint, close, send_sigterm, wait, write_bytes }
-
-const any_service_token = "any-service-0123456789"
-const shop_token = "shop-only-0123456789"
-const watcher_token = "watcher-0123456789"
+import ./scenes/helpers {
+  Ending, EntryCount, any_service_token, begin_ending, connect, connect_shop, connect_shops,
+  connect_watcher, dropped_in, expect_counts, expect_last_reply, field, fill_socket_of_shop,
+  four_services, numbered_entries, read_arrived, read_to_end, receive, send, send_at_once,
+  service_greeting, shop_token, shut_down_and_read, start_four_services, start_service,
+  start_watcher, start_watcher_behind, usage_error, watcher_token,
+}
 
 const usual_settings: [Str] = [
   "--listen",
@@ -16,89 +19,27 @@ const usual_settings: [Str] = [
   "WATCHER_TOKENS=ann:{watcher_token}",
 ]
 
-fn with_server(scenario: fn()) { scenarios.run(main, settings: usual_settings, scenario) }
+pub fn with_server(scenario: fn()) { scenarios.run(main, settings: usual_settings, scenario) }
 
-// Sends text on the named connection, which stays open, and returns what arrives within a second.
-fn send(connection: Str, text: Str) -> Text {
-  write_bytes(connection, text, 1s).bytes().utf8_lossy()
+// A backlog here holds less than a socket does. So in a burst that fits in the socket, the watcher
+// takes each write at once, and any loss is the hub's doing.
+pub fn with_small_backlogs(scenario: fn()) {
+  scenarios.run(main_with_small_backlogs, settings: usual_settings, scenario)
 }
 
-fn receive(connection: Str) -> Text { send(connection, "") }
-
-fn expect_last_reply(connection: Str, text: Str, expected: Str) {
-  reply = write_bytes(connection, text, 1s)
-  expect reply.bytes().utf8_lossy() == expected
-  expect reply.is_closed()
+fn main_with_small_backlogs() -> u8 {
+  run(4 << 10, room.places_that_fit()) catch _ { return 1 }
+  0
 }
 
-fn start_watcher(connection: Str, commands: [Str] = []) {
-  expect send(connection, "watcher {watcher_token}\n") == "ok\n"
-  for command in commands { expect send(connection, "{command}\n") == "ok\n" }
+// The hub has the memory to read just one large entry at a time.
+pub fn with_one_place(scenario: fn()) {
+  scenarios.run(main_with_one_place, settings: usual_settings, scenario)
 }
 
-// Signs in on a connection that's named after the service, and returns the first levels line.
-fn start_service(name: Str) -> Text {
-  reply = send(name, "service {name} {any_service_token}\n")
-  reply.strip_prefix("ok\n") else panic("{name} wasn't let in")
-}
-
-// Opens a plain socket, and sends `text`. Unlike a named connection, it reads only when it's told
-// to.
-fn connect(text: Str = "") -> net.Conn {
-  socket = net.connect("127.0.0.1", scenarios.port)
-  if not text.is_empty() { socket.add(text) }
-  socket
-}
-
-// Returns what has arrived on a plain socket, once the hub has had a moment to act.
-fn read_arrived(socket: net.Conn) -> Text {
-  var bytes = List<u8>()
-  while tasks.limit_waits(10ms, () => Net.read(socket, edit bytes, 1 << 16)) is :ok(_) {}
-  bytes.utf8_lossy()
-}
-
-// Returns all that arrives until the hub closes the connection, which it mustn't reset.
-fn read_to_end(socket: net.Conn) -> Text {
-  var bytes = List<u8>()
-  while tasks.limit_waits(5s, () => socket.next()) is some(more) { bytes.append(more) }
-  bytes.utf8_lossy()
-}
-
-// Sends SIGTERM, and returns all that a client gets if it starts reading `delay` later.
-fn shut_down_and_read(socket: net.Conn, delay: Duration = 0s) -> Text {
-  (_, text) = tasks.all(
-    () => send_sigterm(),
-    () => {
-      wait(delay)
-      read_to_end(socket)
-    },
-  )
-  text
-}
-
-// Signs in on a plain socket, sends the commands and reads each `ok`.
-fn connect_watcher(commands: [Str]) -> net.Conn {
-  socket = connect("watcher {watcher_token}\n{commands.join("\n")}\n")
-  expect read_arrived(socket) == "ok\n".repeat(1 + commands.size)
-  socket
-}
-
-fn service_greeting(name: Str = "shop", token: Str = shop_token) -> Text {
-  "service {name} {token}\n"
-}
-
-// Signs in on a plain socket, and reads the welcome.
-fn connect_shop(name: Str = "shop") -> net.Conn {
-  shop = connect(service_greeting(name))
-  expect read_arrived(shop).starts_with("ok\nlevels ")
-  shop
-}
-
-// These sign in all at once, and leave their welcomes unread.
-fn connect_shops(count: Size) -> List<net.Conn> {
-  shops = List.filled_by(count, _ => connect(service_greeting()))
-  wait(1s)
-  shops
+fn main_with_one_place() -> u8 {
+  run(hub.backlog_capacity, large_entries: 1) catch _ { return 1 }
+  0
 }
 
 test "a watcher and a service sign in with their own tokens" with scenarios {
@@ -348,18 +289,6 @@ test "a service's bad line closes its connection, and reaches nobody" with scena
   })
 }
 
-// `count` entries of 10 KB, numbered from 0. A backlog holds about 400 of them.
-fn numbered_entries(level: Str, count: Size) -> Text {
-  List.filled_by(count, i => "log {level} shop {i} {"x".repeat(10_000)}\n").join("")
-}
-
-// The total of the `dropped` lines for one level.
-fn dropped_in(text: Str, level: Str) -> Int {
-  text.lines().filter(line => line.starts_with("dropped ")).sum(line => {
-    line.words().filter_map(word => word.strip_prefix("{level}=")?.to_int()).sum()
-  })
-}
-
 test "a watcher who falls behind loses debug entries, is told, and delays nobody" with scenarios {
   with_server(() => {
     start_watcher("slow", ["watch shop debug"])
@@ -460,28 +389,6 @@ test "a service that never reads holds nobody up, and is dropped after a minute"
     wait(70s)
     expect Net.peek(deaf) is :broken
   })
-}
-
-// Has the hub write more `levels` lines to shop than its socket can hold.
-fn fill_socket_of_shop() {
-  start_watcher("filler")
-  for i in 0..40 {
-    _ = send("filler", "watch shop.{"x".repeat(150)}{i} trace\n")
-  }
-}
-
-// What can end the connection of one of shop's services.
-type Ending = finishes | resets | stalls | never_reads | shutdown
-
-// A service that stalls or never reads is cut off only once its minute has passed.
-fn begin_ending(shop: net.Conn, ending: Ending) {
-  match ending {
-    :finishes => Net.shutdown(shop)
-    :resets => net.reset(shop)
-    :stalls => {}
-    :never_reads => fill_socket_of_shop()
-    :shutdown => send_sigterm()
-  }
 }
 
 type PieceSize = Int where 1 <= it <= 40
@@ -654,12 +561,6 @@ test "an entry that's too large gets its error even if nobody wants it" with sce
 }
 
 const too_many_lines = "error an entry can have at most 100000 more lines\n"
-
-// Checks that a watcher has nothing more to read, and has these counts.
-fn expect_counts(connection: Str, delivered: Int, dropped: Int) {
-  expect send(connection, "stats\n")
-    == "stats matched={delivered + dropped} delivered={delivered} waiting=0 dropped={dropped}\n"
-}
 
 fn start_shop_and_two_watchers() {
   start_watcher("ann", ["watch * info"])
@@ -884,12 +785,6 @@ test "wherever and however a connection ends, each entry whose logger was read i
   })
 }
 
-// The number after `key=` in a line.
-fn field(line: Str, key: Str) -> Int {
-  line.words().filter_map(word => word.strip_prefix("{key}=")?.to_int()).first()
-    else panic("no {key}")
-}
-
 test "a watcher who is behind is still answered, with counts of just what it has read"
     with scenarios {
   with_server(() => {
@@ -910,15 +805,6 @@ test "a watcher who is behind is still answered, with counts of just what it has
     expect send("slow", "stats\n")
       == "stats matched=500 delivered={delivered} waiting=0 dropped={500 - delivered}\n"
   })
-}
-
-// A watcher of shop's debug entries who has been sent `count` numbered ones, and has read none. It
-// has a plain socket, since `send` would read too.
-fn start_watcher_behind(count: Size) -> net.Conn {
-  socket = connect_watcher(["watch shop debug"])
-  expect start_service("shop") == "levels shop=debug\n"
-  expect send("shop", numbered_entries("debug", count)) == ""
-  socket
 }
 
 test "a watcher who isn't reading can turn a flood off and on, and loses nothing" with scenarios {
@@ -1067,19 +953,8 @@ test "replies never split a stack trace, and counts hold, however reads and writ
   })
 }
 
-// A backlog here holds less than a socket does. So in a burst that fits in the socket, the watcher
-// takes each write at once, and any loss is the hub's doing.
-fn main_with_small_backlogs() -> u8 {
-  run(4 << 10, room.places_that_fit()) catch _ { return 1 }
-  0
-}
-
-fn send_at_once(shops: [net.Conn], entries: Str) {
-  for shop in shops { expect Net.write_some(shop, entries) == :sent(entries.size) }
-}
-
 fn expect_whole_burst(services: Size, count: Size, text_size: Size) {
-  scenarios.run(main_with_small_backlogs, settings: usual_settings, () => {
+  with_small_backlogs(() => {
     start_watcher("ann", ["watch * debug"])
     shops = connect_shops(services)
     entries = "log debug shop.db {"x".repeat(text_size)}\n".repeat(count)
@@ -1103,7 +978,6 @@ test "a watcher who keeps up loses nothing when many services each send an entry
 }
 
 type ServiceCount = Int where 1 <= it <= 20
-type EntryCount = Int where 1 <= it <= 3
 type TextSize = Int where 0 <= it <= 1000
 
 test "a watcher who keeps up loses nothing in a burst of any shape, in any order of tasks" (
@@ -1135,7 +1009,7 @@ test "a burst takes few writes, however many services share it" (
 }
 
 test "a watcher who stalls or goes in the middle of a burst holds up no service" with scenarios {
-  scenarios.run(main_with_small_backlogs, settings: usual_settings, () => {
+  with_small_backlogs(() => {
     start_watcher("ann", ["watch * fatal"])
     slow = connect_watcher(["watch * debug"])
     shops = connect_shops(10)
@@ -1151,7 +1025,7 @@ test "a watcher who stalls or goes in the middle of a burst holds up no service"
 }
 
 test "a watcher who was behind and has caught up loses nothing in the next burst" with scenarios {
-  scenarios.run(main_with_small_backlogs, settings: usual_settings, () => {
+  with_small_backlogs(() => {
     start_watcher("ann", ["watch * debug"])
     shops = connect_shops(50)
     entry = "log debug shop {"x".repeat(1000)}\n"
@@ -1163,11 +1037,6 @@ test "a watcher who was behind and has caught up loses nothing in the next burst
     wait(1s)
     expect receive("ann") == entry.repeat(50)
   })
-}
-
-fn main_with_one_place() -> u8 {
-  run(hub.backlog_capacity, large_entries: 1) catch _ { return 1 }
-  0
 }
 
 // An entry of just this many bytes, with its LF.
@@ -1183,7 +1052,7 @@ fn hold_the_place() -> net.Conn {
 
 test "a large entry is dropped if the memory for it stays taken, and small ones aren't"
     with scenarios {
-  scenarios.run(main_with_one_place, settings: usual_settings, () => {
+  with_one_place(() => {
     start_watcher("ann", ["watch shop info"])
     holder = hold_the_place()
     _ = start_service("shop")
@@ -1203,7 +1072,7 @@ test "a large entry is dropped if the memory for it stays taken, and small ones 
 }
 
 test "a large entry gets the memory that another frees, however that one ends" with scenarios {
-  scenarios.run(main_with_one_place, settings: usual_settings, () => {
+  with_one_place(() => {
     start_watcher("ann", ["watch shop fatal"])
     holder = hold_the_place()
     _ = start_service("shop")
@@ -1222,7 +1091,7 @@ test "a large entry gets the memory that another frees, however that one ends" w
 }
 
 test "large entries wait for as long as the line for memory moves, and go in order" with scenarios {
-  scenarios.run(main_with_one_place, settings: usual_settings, () => {
+  with_one_place(() => {
     start_watcher("ann", ["watch shop info"])
     shops = connect_shops(5)
     entries = List.filled_by(5, i => "log info shop {i} {"x".repeat(33_000)}")
@@ -1240,7 +1109,7 @@ test "large entries wait for as long as the line for memory moves, and go in ord
 }
 
 test "services that send large entries at once take turns at the memory" with scenarios {
-  scenarios.run(main_with_one_place, settings: usual_settings, () => {
+  with_one_place(() => {
     start_watcher("ann", ["watch shop info"])
     shops = connect_shops(3)
     large = entry_of("info", 40_000)
@@ -1443,12 +1312,6 @@ test "an instance doesn't count toward an entry's 256 KiB" with scenarios {
   })
 }
 
-const four_services: [Str] = ["shop@web-1", "shop@web-2", "shop", "mail@web-2"]
-
-fn start_four_services() {
-  for name in four_services { _ = start_service(name) }
-}
-
 test "a watcher can list the services that could log at or below a logger" with scenarios {
   with_server(() => {
     start_watcher("ann")
@@ -1632,8 +1495,6 @@ test "a replica's entry that's over a limit is counted by just those who watch i
     expect_counts("bob", delivered: 0, dropped: 0)
   })
 }
-
-const usage_error = "error the commands are: watch LOGGER[@INSTANCE] LEVEL, unwatch LOGGER[@INSTANCE], levels, stats, services [LOGGER], pause, resume\n"
 
 test "a command's logger is checked first, then its instance, and then its level" with scenarios {
   with_server(() => {
@@ -1842,7 +1703,7 @@ test "a paused watcher who is cut off gets no entry, and the next starts unpause
 }
 
 test "a watcher who pauses in the middle of a burst holds up no service" with scenarios {
-  scenarios.run(main_with_small_backlogs, settings: usual_settings, () => {
+  with_small_backlogs(() => {
     ann = connect_watcher(["watch * debug"])
     shops = connect_shops(6)
     entries = "log debug shop {"x".repeat(1000)}\n".repeat(3)
