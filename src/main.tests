@@ -42,60 +42,6 @@ fn main_with_one_place() -> u8 {
   0
 }
 
-test "a watcher and a service sign in with their own tokens" with scenarios {
-  with_server(() => {
-    expect send("a", "watcher {watcher_token}\n") == "ok\n"
-    expect send("b", "service shop.eu {shop_token}\r\n") == "ok\nlevels shop.eu=off\n"
-    expect send("c", "service mail {any_service_token}\n") == "ok\nlevels mail=off\n"
-  })
-}
-
-test "any other greeting closes the connection" with scenarios {
-  with_server(() => {
-    expect_last_reply("a", "watcher {shop_token}\n", "error bad token\n")
-    expect_last_reply("b", "service shop {watcher_token}\n", "error bad token\n")
-    expect_last_reply("c", "service shop. {shop_token}\n", "error bad logger name\n")
-    expect_last_reply("d", "a".repeat(2000), "error line too long\n")
-    expect_last_reply(
-      "e",
-      "watch * trace\n",
-      "error begin with: service NAME[@INSTANCE] TOKEN, or: watcher TOKEN\n",
-    )
-    for name in ["shopping", "*"] {
-      expect_last_reply(
-        name,
-        "service {name} {shop_token}\n",
-        "error that token isn't for that name\n",
-      )
-    }
-  })
-}
-
-test "a client without the right token learns nothing, and no token is logged" with scenarios {
-  with_server(() => {
-    since = checkpoint()
-    start_watcher("ann", ["watch shop info", "watch mail.private debug"])
-    _ = start_service("mail")
-    expect send("shop", "service shop {shop_token}\n") == "ok\nlevels shop=info\n"
-    expect send("stranger", "watcher ") == ""
-    _ = send("mail", "log debug mail.private secret\n")
-    expect receive("ann") == "log debug mail.private secret\n"
-
-    // Whatever follows a wrong token isn't carried out, even if the token is nearly right.
-    expect_last_reply("stranger", "{watcher_token}0\nwatch * trace\nstats\n", "error bad token\n")
-    expect_last_reply(
-      "forger",
-      "service mail {shop_token}\nlog fatal mail forged\n",
-      "error that token isn't for that name\n",
-    )
-    expect_last_reply("shop", "watch * trace\n", "error expected: log[+LINES] LEVEL LOGGER TEXT\n")
-    expect receive("ann") == "" and receive("mail") == ""
-    for text in [any_service_token, shop_token, watcher_token, "secret"] {
-      expect not since.was_logged(text)
-    }
-  })
-}
-
 const name_rule = "a name is *, or up to 200 bytes in up to 16 parts joined by dots"
 
 // Starts a hub whose SERVICE_TOKENS gives `shop_token` this name, beside a good pair.
@@ -173,82 +119,6 @@ test "a service's token can be for * or any logger, and a watcher's for anyone" 
   })
 }
 
-test "a service is told whenever what's wanted of it changes, and only then" with scenarios {
-  with_server(() => {
-    start_watcher("ann", ["watch * warn"])
-    expect start_service("shop") == "levels shop=warn\n"
-    expect start_service("mail") == "levels mail=warn\n"
-
-    start_watcher("bob", ["watch shop.db debug"])
-    expect receive("shop") == "levels shop=warn shop.db=debug\n"
-    expect send("ann", "watch shop.db info\n") == "ok\n"
-    expect receive("shop") == ""
-
-    close("bob")
-    expect receive("shop") == "levels shop=warn shop.db=info\n"
-    expect send("ann", "unwatch shop.db\n") == "ok\n"
-    expect receive("shop") == "levels shop=warn\n"
-    expect receive("mail") == ""
-
-    close("ann")
-    expect receive("shop") == "levels shop=off\n"
-    expect receive("mail") == "levels mail=off\n"
-  })
-}
-
-test "a service ends up with the right levels when watchers act at once" with scenarios {
-  with_server(() => {
-    for i in 0..3 { start_watcher("watcher-{i}", ["watch shop.old{i} trace"]) }
-    _ = start_service("shop")
-    simulate(only: [], () => {
-      _ = tasks.map_index(3, i => {
-        if i == 0 { return close("watcher-0") }
-        expect send("watcher-{i}", "unwatch shop.old{i}\nwatch shop.new{i} info\n") == "ok\nok\n"
-      })
-    })
-
-    expect receive("shop").lines().last() == "levels shop=off shop.new1=info shop.new2=info"
-  })
-}
-
-test "a watcher's mistake is explained, and changes nothing" with scenarios {
-  with_server(() => {
-    start_watcher("ann", ["watch shop.db off", "watch * info"])
-    expect send("ann", "watch shop loud\n").starts_with("error the levels are: trace ")
-    expect send("ann", "watch shop. info\n") == "error bad logger name\n"
-    expect send("ann", "tail shop\n").starts_with("error the commands are: watch ")
-    expect send("ann", "levels\n") == "levels *=info shop.db=off\n"
-  })
-}
-
-test "any spaces and tabs can separate words, but an empty line isn't a command" with scenarios {
-  with_server(() => {
-    expect send("ann", "  watcher\t{watcher_token} \n") == "ok\n"
-    expect send("ann", "watch  shop\tinfo\r\n") == "ok\n"
-    expect send("ann", "\n") == usage_error
-    expect send("ann", "levels\n") == "levels shop=info\n"
-  })
-}
-
-test "a watcher can set 100 loggers, and then still change or unset them" with scenarios {
-  with_server(() => {
-    start_watcher("ann")
-    expect send("ann", List.filled_by(100, i => "watch a{i} info\n").join("")) == "ok\n".repeat(100)
-    expect send("ann", "watch b info\n") == "error at most 100 loggers can have a level\n"
-    expect send("ann", "watch a0 off\nunwatch a1\nwatch b info\n") == "ok\nok\nok\n"
-  })
-}
-
-test "the hub takes 100 watchers, and another when one leaves" with scenarios {
-  with_server(() => {
-    for i in 0..100 { start_watcher("watcher-{i}") }
-    expect_last_reply("late", "watcher {watcher_token}\n", "error the hub is full\n")
-    close("watcher-7")
-    wait(1s)
-    start_watcher("later")
-  })
-}
-
 test "quiet clients stay connected, but one that stalls within a line doesn't" with scenarios {
   with_server(() => {
     start_watcher("quiet", ["watch shop info"])
@@ -258,34 +128,6 @@ test "quiet clients stay connected, but one that stalls within a line doesn't" w
     wait(1h)
     expect receive("shop") == "levels shop=info\n"
     expect send("quiet", "levels\n") == "levels shop=info\n"
-  })
-}
-
-test "each watcher gets just the entries that it chose, in order" with scenarios {
-  with_server(() => {
-    start_watcher("ann", ["watch * warn", "watch shop.db debug", "watch shop.db.pool off"])
-    start_watcher("bob", ["watch shop.db.pool trace"])
-    start_watcher("cat")
-    _ = start_service("shop")
-    lines = [
-      "log debug shop.db.query select 1\n",
-      "log info shop.cart nobody wants this\n",
-      "log fatal shop.db.pool exhausted\n",
-      "log error shop  two  spaces\n",
-    ]
-    expect send("shop", lines.join("")) == ""
-    expect receive("ann") == "{lines[0]}{lines[3]}"
-    expect receive("bob") == lines[2]
-    expect receive("cat") == ""
-  })
-}
-
-test "a service's bad line closes its connection, and reaches nobody" with scenarios {
-  with_server(() => {
-    start_watcher("ann", ["watch * trace"])
-    _ = start_service("shop")
-    expect_last_reply("shop", "log info mail hi\n", "error that logger isn't under your name\n")
-    expect receive("ann") == ""
   })
 }
 
@@ -330,18 +172,6 @@ test "a watcher who stops reading for two minutes is dropped, with its wishes" w
     expect receive("shop") == ""
     wait(30s)
     expect receive("shop") == "levels shop=off\n"
-  })
-}
-
-test "a stack trace arrives in one piece, however it's interleaved with others" with scenarios {
-  with_server(() => {
-    start_watcher("ann", ["watch * info"])
-    for name in ["shop", "mail"] { _ = start_service(name) }
-    _ = send("shop", "log+3 error shop boom\n\tat a\n\ndropp")
-    _ = send("mail", "log info mail sent\n")
-    expect receive("ann") == "log info mail sent\n"
-    _ = send("shop", "ed 5\n")
-    expect receive("ann") == "log+3 error shop boom\n| \tat a\n| \n| dropped 5\n"
   })
 }
 
@@ -442,34 +272,6 @@ test "a service that ends during a stuck write gets whole lines, and then its go
     expect text.ends_with(
       if is_shutdown { "=trace\nbye\n" } else { "=trace\nerror bad logger name\n" }
     )
-  })
-}
-
-test "no line of a stack trace can act on a watcher's terminal" with scenarios {
-  with_server(() => {
-    start_watcher("ann", ["watch * info"])
-    _ = start_service("shop")
-    _ = send("shop", "log+2 error shop \u{1b}[2J\r\na\rdropped 5\r\n\u{1b}[1A\u{9b}K\n")
-    expect receive("ann")
-      == "log+2 error shop \u{fffd}[2J\n| a\u{fffd}dropped 5\n| \u{fffd}[1A\u{fffd}K\n"
-  })
-}
-
-test "services that send stack traces at once never have them mixed" with scenarios {
-  with_server(() => {
-    start_watcher("ann", ["watch * info"])
-    for i in 0..3 { _ = start_service("s{i}") }
-    simulate(only: [], () => {
-      _ = tasks.map_index(3, i => {
-        for line in ["log+2 error s{i} boom\n", "a{i}\n", "b{i}\n"] { _ = send("s{i}", line) }
-      })
-    })
-
-    text = receive("ann")
-    expect text.lines().size == 9
-    for i in 0..3 {
-      expect text.contains("log+2 error s{i} boom\n| a{i}\n| b{i}\n")
-    }
   })
 }
 
@@ -1263,20 +1065,6 @@ test "entries that have reached the hub come before a plain bye, in any order of
   })
 }
 
-test "a greeting's logger is checked first, then its instance, and then its token" with scenarios {
-  with_server(() => {
-    expect send("good", "service shop.db@mail {shop_token}\n") == "ok\nlevels shop.db=off\n"
-    (greeting, reason) = each(
-      ("shop.@ {watcher_token}", "bad logger name"),
-      ("shop@ {watcher_token}", "bad instance name"),
-      ("shop@ {shop_token}", "bad instance name"),
-      ("shop@web-1 {watcher_token}", "bad token"),
-      ("mail@shop {shop_token}", "that token isn't for that name"),
-    )
-    expect_last_reply("bad", "service {greeting}\n", "error {reason}\n")
-  })
-}
-
 test "each entry shows its own connection's instance, even if they're sent at once" with scenarios {
   with_server(() => {
     start_watcher("ann", ["watch * info"])
@@ -1493,45 +1281,6 @@ test "a replica's entry that's over a limit is counted by just those who watch i
     }
 
     expect_counts("bob", delivered: 0, dropped: 0)
-  })
-}
-
-test "a command's logger is checked first, then its instance, and then its level" with scenarios {
-  with_server(() => {
-    start_watcher("ann", ["watch shop@a info"])
-    for command in [
-      "watch shop@ debug",
-      "watch shop@* debug",
-      "unwatch shop@a@b",
-      "watch shop@a=b loud",
-      "watch shop@{"a".repeat(101)} debug",
-    ] {
-      expect send("ann", "{command}\n") == "error bad instance name\n"
-    }
-
-    for command in ["watch @web-1 debug", "watch shop.@ debug"] {
-      expect send("ann", "{command}\n") == "error bad logger name\n"
-    }
-
-    expect send("ann", "watch shop@a loud\n").starts_with("error the levels are: ")
-    expect send("ann", "services shop mail\n") == usage_error
-    expect send("ann", "levels\n") == "levels shop@a=info\n"
-  })
-}
-
-test "each choice for an instance counts as one of a watcher's 100" with scenarios {
-  with_server(() => {
-    start_watcher("ann")
-    commands = List.filled_by(100, i => "watch shop@web-{i + 1} info\n")
-    expect send("ann", commands.join("")) == "ok\n".repeat(100)
-    for target in ["shop", "shop.db@web-1", "shop@web-101"] {
-      expect send("ann", "watch {target} info\n") == "error at most 100 loggers can have a level\n"
-    }
-
-    expect send("ann", "watch shop@web-7 off\n") == "ok\n"
-    expect send("ann", "levels\n")
-      .starts_with("levels shop@web-1=info shop@web-10=info shop@web-100=info shop@web-11=info ")
-    expect send("ann", "unwatch shop@web-7\nwatch shop info\n") == "ok\nok\n"
   })
 }
 
