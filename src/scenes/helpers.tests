@@ -45,6 +45,14 @@ pub fn start_four_services() {
   for name in four_services { _ = start_service(name) }
 }
 
+pub const web_1 = "shop@web-1"
+
+pub fn start_web_1_and_ann() {
+  _ = start_service(web_1)
+  start_watcher("ann", ["watch shop info"])
+  expect receive(web_1) == "levels shop=info\n"
+}
+
 // Opens a plain socket, and sends `text`.
 pub fn connect(text: Str = "") -> net.Conn {
   socket = net.connect("127.0.0.1", scenarios.port)
