@@ -13,7 +13,8 @@ import threading
 import time
 
 sys.path.insert(0, str(pathlib.Path(__file__).parent.parent / "test"))
-from load import fields, running_hub, send_all, service, share_a_burst, watcher
+from bursts import share_a_burst
+from harness import fields, running_hub, send_all, service, watcher
 
 
 def send_burst(services, entries):

@@ -7,8 +7,8 @@ import pathlib
 import sys
 
 sys.path.insert(0, str(pathlib.Path(__file__).parent.parent / "test"))
-from load import run
-from memory import no_burst_cuts_anyone_off_at_a_full_hub
+from bursts import no_burst_cuts_anyone_off_at_a_full_hub
+from harness import run
 
 if __name__ == "__main__":
     for memory, connections, draws in [("128M", 512, 4), ("256M", 1024, 2), ("64M", 256, 4)]:

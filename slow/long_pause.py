@@ -9,7 +9,7 @@ import sys
 import time
 
 sys.path.insert(0, str(pathlib.Path(__file__).parent.parent / "test"))
-from load import running_hub, send_all, service, vanish, watcher
+from harness import running_hub, send_all, service, vanish, watcher
 
 with running_hub():
     # Each watcher also wants a logger of its own, whose level shows whether it's still there.

@@ -8,7 +8,7 @@ import sys
 import time
 
 sys.path.insert(0, str(pathlib.Path(__file__).parent.parent / "test"))
-from load import fields, running_hub, service, vanish, watcher
+from harness import fields, running_hub, service, vanish, watcher
 
 with running_hub():
     ann = watcher()

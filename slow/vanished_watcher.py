@@ -9,7 +9,7 @@ import threading
 import time
 
 sys.path.insert(0, str(pathlib.Path(__file__).parent.parent / "test"))
-from load import running_hub, service, vanish, watcher
+from harness import running_hub, service, vanish, watcher
 
 # How many entries a logger gets in each second.
 traffic = {

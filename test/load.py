@@ -1,151 +1,31 @@
 #!/usr/bin/env python3
-"""Runs the built hub, for what a simulation can't show: real sockets, floods and memory."""
+"""Floods the built hub, and gives it the most watchers, choices and replicas, on real sockets."""
 import concurrent.futures
-import contextlib
-import ctypes
 import fcntl
 import os
-import selectors
-import signal
 import socket
-import struct
-import subprocess
 import threading
 import time
 
-PORT = int(os.environ["PORT"])
-SERVICE_TOKEN = "service-0123456789abcdef"
-WATCHER_TOKEN = "watcher-0123456789abcdef"
-TRACE = [b"\tat frame %d\n" % i for i in range(20)]
+from bursts import share_a_burst
+from harness import (
+    PORT,
+    SERVICE_TOKEN,
+    TRACE,
+    WATCHER_TOKEN,
+    Client,
+    fields,
+    frozen,
+    leave,
+    read_until_caught_up,
+    run,
+    send_all,
+    service,
+    take_every_seat,
+    watcher,
+)
+
 SIOCOUTQNSD = 0x894B  # Asks Linux how many bytes a socket has yet to send.
-SO_ATTACH_FILTER = 26
-DROP_EVERY_PACKET = ctypes.create_string_buffer(struct.pack("HBBI", 6, 0, 0, 0))  # BPF's `ret #0`
-
-
-class Client:
-    def __init__(self, greeting):
-        self.socket = socket.create_connection(("127.0.0.1", PORT), timeout=60)
-        self.lines = self.socket.makefile("rb")
-        self.welcome = self.ask(greeting)
-
-    def ask(self, line):
-        self.socket.sendall(line.encode() + b"\n")
-        return self.lines.readline()
-
-    def close(self):
-        self.lines.close()
-        self.socket.close()
-
-
-def watcher(*commands):
-    client = Client(f"watcher {WATCHER_TOKEN}")
-    assert client.welcome == b"ok\n", client.welcome
-    for command in commands:
-        assert client.ask(command) == b"ok\n"
-    return client
-
-
-def service(name):
-    client = Client(f"service {name} {SERVICE_TOKEN}")
-    client.levels = client.lines.readline()
-    return client
-
-
-def send_all(client, entries):
-    """Returns once the hub has handled the entries, which it has when it refuses the next line."""
-    client.socket.sendall(entries)
-    assert client.ask("end").startswith(b"error expected: log")
-
-
-def vanish(client):
-    """Has this one socket ignore all that it's sent, as a laptop does once its lid is shut."""
-    program = struct.pack("HP", 1, ctypes.addressof(DROP_EVERY_PACKET))
-    client.socket.setsockopt(socket.SOL_SOCKET, SO_ATTACH_FILTER, program)
-
-
-@contextlib.contextmanager
-def running_hub(**settings):
-    tokens = {"SERVICE_TOKENS": f"*:{SERVICE_TOKEN}", "WATCHER_TOKENS": f"ann:{WATCHER_TOKEN}"}
-    hub = subprocess.Popen(
-        [os.environ["PROGRAM"], "--listen", f"127.0.0.1:{PORT}"],
-        env={**os.environ, **tokens, **settings},
-        stdout=subprocess.PIPE,
-    )
-    try:
-        assert hub.stdout.readline().startswith(b"listening on ")
-        yield hub
-        hub.terminate()
-        assert hub.wait(20) == 0
-    finally:
-        hub.kill()
-
-
-def run(checks):
-    for check, memory in checks:
-        start = time.monotonic()
-        with running_hub(STET_MEMORY=memory) as hub:
-            check(hub)
-        print(f"{check.__name__}: {time.monotonic() - start:.1f} s", flush=True)
-
-
-def at_once(function, items):
-    with concurrent.futures.ThreadPoolExecutor(len(items)) as pool:
-        return list(pool.map(function, items))
-
-
-def expect_from_all(clients, expected):
-    """Reads from all of them as fast as it can, until each has had just these bytes."""
-    buffer = memoryview(bytearray(1 << 20))
-    with selectors.DefaultSelector() as unfinished:
-        sizes = {client.socket: 0 for client in clients}
-        for each in sizes:
-            unfinished.register(each, selectors.EVENT_READ)
-        while unfinished.get_map():
-            assert (ready := unfinished.select(60)), "nothing came for a minute"
-            for each in (key.fileobj for key, _ in ready):
-                text = buffer[: each.recv_into(buffer)]
-                assert text and expected.startswith(text, sizes[each]), bytes(text[:200])
-                sizes[each] += len(text)
-                if sizes[each] == len(expected):
-                    unfinished.unregister(each)
-
-
-@contextlib.contextmanager
-def frozen(hub):
-    """What's sent meanwhile reaches the hub's system, and the hub then finds it all at once."""
-    hub.send_signal(signal.SIGSTOP)
-    os.waitid(os.P_PID, hub.pid, os.WSTOPPED)
-    yield
-    hub.send_signal(signal.SIGCONT)
-
-
-def fields(line):
-    pairs = (word.split("=") for word in line.decode().split() if "=" in word)
-    return {key: int(value) for key, value in pairs}
-
-
-def read_until_caught_up(client):
-    """Checks each stack trace and stats line, and returns (delivered, dropped) by level."""
-    delivered, dropped = {}, {}
-    client.socket.sendall(b"stats\n")
-    for line in client.lines:
-        verb, level = line.decode().split()[:2]
-        if verb == "dropped":
-            for name, count in fields(line).items():
-                dropped[name] = dropped.get(name, 0) + count
-        elif verb == "stats":
-            stats = fields(line)
-            assert stats["delivered"] == sum(delivered.values())
-            assert stats["dropped"] == sum(dropped.values())
-            assert stats["matched"] == stats["delivered"] + stats["waiting"] + stats["dropped"]
-            if stats["waiting"] == 0:
-                return delivered, dropped
-            client.socket.sendall(b"stats\n")
-        else:
-            delivered[level] = delivered.get(level, 0) + 1
-            if verb != "log":
-                assert [client.lines.readline() for _ in TRACE] == [b"| " + at for at in TRACE]
-    raise AssertionError("the hub hung up")
 
 
 def a_flood_costs_a_slow_watcher_only_debug_entries(_hub):
@@ -192,17 +72,6 @@ def a_watcher_can_turn_a_flood_off(_hub):
 def cpu_time(hub):
     user, system = open(f"/proc/{hub.pid}/stat").read().rpartition(")")[2].split()[11:13]
     return (int(user) + int(system)) / os.sysconf("SC_CLK_TCK")
-
-
-def share_a_burst(watchers, services, count):
-    """Returns once every watcher has had every entry, in order."""
-    entry, last = b"log debug shop.db " + b"x" * 61 + b"\n", b"log fatal shop down\n"
-    shops = [service("shop") for _ in range(services)]
-    with concurrent.futures.ThreadPoolExecutor() as pool:
-        reading = pool.submit(expect_from_all, watchers, entry * count + last)
-        at_once(lambda shop: send_all(shop, entry * (count // services)), shops)
-        send_all(service("shop"), last)
-        reading.result()
 
 
 def one_service_is_about_as_quick_as_fifty(hub):
@@ -330,26 +199,10 @@ def stalled_watchers_cannot_fill_the_memory(_hub):
         assert delivered["info"] + dropped["info"] == 60
 
 
-def take_every_seat():
-    watchers = []
-    while (client := Client(f"watcher {WATCHER_TOKEN}")).welcome == b"ok\n":
-        watchers.append(client)
-    assert client.welcome == b"error the hub is full\n"
-    return watchers
-
-
 def fill_backlogs(watchers, logger):
     for client in watchers:
         assert client.ask(f"watch {logger} info") == b"ok\n"
     send_all(service(logger), (f"log info {logger} ".encode().ljust(10_000, b"x") + b"\n") * 500)
-
-
-def leave(watchers):
-    """Returns once the hub has closed their connections too."""
-    for client in watchers:
-        client.socket.shutdown(socket.SHUT_WR)
-        client.lines.read()
-        client.close()
 
 
 def a_watcher_can_come_back_while_the_others_are_behind(_hub):

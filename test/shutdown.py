@@ -11,7 +11,7 @@ import struct
 import termios
 import time
 
-from load import PORT, SERVICE_TOKEN, at_once, fields, frozen, run, service, watcher
+from harness import PORT, SERVICE_TOKEN, at_once, fields, frozen, run, service, watcher
 
 LEFT_UNREAD = b"error entries were left unread\nbye\n"
 DRAW = random.Random(5)
