@@ -9,21 +9,15 @@ import multiprocessing
 import pathlib
 import socket
 import sys
-import threading
 import time
 
 sys.path.insert(0, str(pathlib.Path(__file__).parent.parent / "test"))
 from bursts import share_a_burst
-from harness import fields, running_hub, send_all, service, watcher
+from harness import at_once, fields, running_hub, send_and_finish, service, watcher
 
 
 def send_burst(services, entries):
-    shops = [service("shop") for _ in range(services)]
-    senders = [threading.Thread(target=send_all, args=(shop, entries)) for shop in shops]
-    for sender in senders:
-        sender.start()
-    for sender in senders:
-        sender.join()
+    at_once(lambda shop: send_and_finish(shop, entries), [service("shop") for _ in range(services)])
 
 
 def watch_burst(services, count, text_size):
@@ -43,6 +37,7 @@ def watch_burst(services, count, text_size):
             assert size, "the hub hung up"
             unread -= size
     senders.join()
+    assert senders.exitcode == 0
     return fields(ann.ask("stats")), unread
 
 

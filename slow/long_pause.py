@@ -9,7 +9,7 @@ import sys
 import time
 
 sys.path.insert(0, str(pathlib.Path(__file__).parent.parent / "test"))
-from harness import running_hub, send_all, service, vanish, watcher
+from harness import running_hub, send_and_finish, service, vanish, watcher
 
 with running_hub():
     # Each watcher also wants a logger of its own, whose level shows whether it's still there.
@@ -21,10 +21,10 @@ with running_hub():
 
     first = b"log error shop first\n"
     noise = b"log debug shop ".ljust(10_000, b"x") + b"\n"
-    send_all(service("shop"), first)
+    send_and_finish(service("shop"), first)
     for step in range(1, 31):
         time.sleep(10)
-        send_all(service("shop"), noise * 100)
+        send_and_finish(service("shop"), noise * 100)
         if step >= 14:
             assert service("probe").levels == b"levels probe=off probe.here=info\n"
 

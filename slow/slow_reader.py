@@ -8,7 +8,7 @@ import sys
 import time
 
 sys.path.insert(0, str(pathlib.Path(__file__).parent.parent / "test"))
-from harness import running_hub, send_all, service, watcher
+from harness import running_hub, send_and_finish, service, watcher
 
 with running_hub():
     # Each watcher also wants a logger of its own, whose level shows whether it's still there.
@@ -17,7 +17,7 @@ with running_hub():
     watchers = {name: watcher("watch shop debug", f"watch probe.{name} info") for name in rates}
 
     # Large entries make for the largest steps.
-    send_all(service("shop"), (b"log debug shop ".ljust(10_000, b"x") + b"\n") * 1_000)
+    send_and_finish(service("shop"), (b"log debug shop ".ljust(10_000, b"x") + b"\n") * 1_000)
 
     for _ in range(180):
         time.sleep(1)

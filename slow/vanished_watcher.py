@@ -9,7 +9,7 @@ import threading
 import time
 
 sys.path.insert(0, str(pathlib.Path(__file__).parent.parent / "test"))
-from harness import running_hub, service, vanish, watcher
+from harness import read_on, running_hub, service, vanish, watcher
 
 # How many entries a logger gets in each second.
 traffic = {
@@ -20,11 +20,6 @@ traffic = {
     "steady": lambda second: 30,
     "flood": lambda second: 3_000,
 }
-
-
-def read_on(client):
-    while client.socket.recv(1 << 20):
-        pass
 
 
 def wanted_loggers():

@@ -1,11 +1,16 @@
 """The bursts that both the scripts here and those in slow/ send."""
 import concurrent.futures
 import random
-import re
 import selectors
-import socket
 
-from harness import at_once, fields, send_all, service, take_every_seat
+from harness import (
+    at_once,
+    catch_up,
+    read_until_caught_up,
+    send_and_finish,
+    service,
+    take_every_seat,
+)
 
 DRAW = random.Random(1)
 
@@ -33,52 +38,21 @@ def share_a_burst(watchers, services, count):
     shops = [service("shop") for _ in range(services)]
     with concurrent.futures.ThreadPoolExecutor() as pool:
         reading = pool.submit(expect_from_all, watchers, entry * count + last)
-        at_once(lambda shop: send_all(shop, entry * (count // services)), shops)
-        send_all(service("shop"), last)
+        at_once(lambda shop: send_and_finish(shop, entry * (count // services)), shops)
+        send_and_finish(service("shop"), last)
         reading.result()
-
-
-def send_and_finish(client, entries):
-    """Returns what the service is told."""
-    client.socket.sendall(entries)
-    client.socket.shutdown(socket.SHUT_WR)
-    return client.lines.readlines()
-
-
-def first_lines(client):
-    """Yields all but the further lines of traces, of which there are too many to take singly."""
-    while text := client.lines.read1(1 << 20):
-        text = b"\n" + text + (b"" if text.endswith(b"\n") else client.lines.readline())
-        yield from re.findall(rb"\n([^|\n].*)", text)
-
-
-def read_to_last_stats(client):
-    """Reads until nothing is waiting. Returns the counts, which it checks against what it read."""
-    delivered = dropped = 0
-    for line in first_lines(client):
-        if line.startswith(b"log"):
-            delivered += 1
-        elif line.startswith(b"dropped "):
-            dropped += int(line.split()[1])
-        elif line.startswith(b"stats "):
-            stats = fields(line)
-            assert (stats["delivered"], stats["dropped"]) == (delivered, dropped)
-            if stats["waiting"] == 0:
-                return stats
-            client.socket.sendall(b"stats\n")
-    raise AssertionError("the hub hung up")
 
 
 def expect_whole_burst(ann, services, entry, count):
     with concurrent.futures.ThreadPoolExecutor() as pool:
-        stats = pool.submit(read_to_last_stats, ann)
+        reading = pool.submit(read_until_caught_up, ann)
         try:
             entries = entry * count
-            replies = at_once(lambda client: send_and_finish(client, entries), services)
+            at_once(lambda client: send_and_finish(client, entries), services)
         finally:
             ann.socket.sendall(b"stats\n")
-        assert stats.result()["matched"] == count * len(services), stats.result()
-    assert replies == [[]] * len(services)
+        delivered, dropped = reading.result()
+    assert delivered.total() + dropped.total() == count * len(services), (delivered, dropped)
 
 
 def draw_entry(logger):
@@ -99,15 +73,15 @@ def no_burst_cuts_anyone_off_at_a_full_hub(connections):
         assert ann.ask("watch mail info") == b"ok\n"
         for number, client in enumerate(stuck):
             assert client.ask(f"watch shop.w{number} info") == b"ok\n"
-            filler = draw_entry(b"shop.w%d" % number)
-            assert send_and_finish(service("shop"), filler * (6_000_000 // len(filler))) == []
+            entry = draw_entry(b"shop.w%d" % number)
+            send_and_finish(service("shop"), entry * (6_000_000 // len(entry)))
 
         services = [service("mail") for _ in range(connections - len(stuck) - 1)]
         assert all(client.welcome == b"ok\n" for client in services)
         expect_whole_burst(ann, services, draw_entry(b"mail"), count=1)
         for client in stuck:
-            client.socket.sendall(b"stats\n")
-            assert read_to_last_stats(client)["dropped"] > 0
+            _, dropped = catch_up(client)
+            assert dropped.total() > 0
 
     check.__name__ = f"no_burst_cuts_anyone_off_among_{connections}"
     return check

@@ -1,7 +1,9 @@
 """Starts the built hub and acts as its clients, for the scripts here and in slow/."""
+import collections
 import concurrent.futures
 import contextlib
 import ctypes
+import itertools
 import os
 import signal
 import socket
@@ -12,7 +14,6 @@ import time
 PORT = int(os.environ["PORT"])
 SERVICE_TOKEN = "service-0123456789abcdef"
 WATCHER_TOKEN = "watcher-0123456789abcdef"
-TRACE = [b"\tat frame %d\n" % i for i in range(20)]
 SO_ATTACH_FILTER = 26
 DROP_EVERY_PACKET = ctypes.create_string_buffer(struct.pack("HBBI", 6, 0, 0, 0))  # BPF's `ret #0`
 
@@ -93,10 +94,37 @@ def take_every_seat():
     return watchers
 
 
-def send_all(client, entries):
-    """Returns once the hub has handled the entries, which it has when it refuses the next line."""
+def send_and_finish(client, entries):
+    """Ends the service's connection after the entries. Returns once the hub has handled them all,
+    and checks that it had no complaint."""
     client.socket.sendall(entries)
-    assert client.ask("end").startswith(b"error expected: log")
+    client.socket.shutdown(socket.SHUT_WR)
+    assert (told := client.lines.read()) == b"", told
+
+
+def filler(logger):
+    return f"log info {logger} ".encode().ljust(10_000, b"x") + b"\n"
+
+
+def fill_backlogs(watchers, logger):
+    """Has them all watch the logger, and sends it 500 fillers, of which a backlog holds 414."""
+    for client in watchers:
+        assert client.ask(f"watch {logger} info") == b"ok\n"
+    send_and_finish(service(logger), filler(logger) * 500)
+
+
+def fill_separate_backlogs(watchers):
+    """Each gets entries of its own, so that their backlogs share no memory."""
+    for number, client in enumerate(watchers):
+        fill_backlogs([client], f"shop.w{number}")
+
+
+def watcher_behind():
+    """Returns a watcher whose socket is full, and a service that it has chosen a level for."""
+    slow, shop = watcher("watch shop debug"), service("shop")
+    send_and_finish(service("shop"), (b"log debug shop ".ljust(99, b"x") + b"\n") * 100_000)
+    shop.socket.settimeout(5)
+    return slow, shop
 
 
 def leave(watchers):
@@ -118,25 +146,37 @@ def fields(line):
     return {key: int(value) for key, value in pairs}
 
 
-def read_until_caught_up(client):
-    """Checks each stack trace and stats line, and returns (delivered, dropped) by level."""
-    delivered, dropped = {}, {}
+def read_on(client):
+    while client.socket.recv(1 << 20):
+        pass
+
+
+def catch_up(client, trace=None):
     client.socket.sendall(b"stats\n")
+    return read_until_caught_up(client, trace)
+
+
+def read_until_caught_up(client, trace=None):
+    """Reads as far as a `stats` reply, and asks again until nothing is waiting. Checks each reply
+    against what came before it, and each stack trace against `trace`, if that's given. Returns
+    (delivered, dropped) by level."""
+    delivered, dropped = collections.Counter(), collections.Counter()
     for line in client.lines:
-        verb, level = line.decode().split()[:2]
+        verb, level = line.decode().split(maxsplit=2)[:2]
         if verb == "dropped":
-            for name, count in fields(line).items():
-                dropped[name] = dropped.get(name, 0) + count
+            assert int(line.split()[1]) == sum(fields(line).values())
+            dropped.update(fields(line))
         elif verb == "stats":
             stats = fields(line)
-            assert stats["delivered"] == sum(delivered.values())
-            assert stats["dropped"] == sum(dropped.values())
+            assert (stats["delivered"], stats["dropped"]) == (delivered.total(), dropped.total())
             assert stats["matched"] == stats["delivered"] + stats["waiting"] + stats["dropped"]
             if stats["waiting"] == 0:
                 return delivered, dropped
             client.socket.sendall(b"stats\n")
         else:
-            delivered[level] = delivered.get(level, 0) + 1
-            if verb != "log":
-                assert [client.lines.readline() for _ in TRACE] == [b"| " + at for at in TRACE]
+            assert verb.startswith("log"), line[:100]
+            delivered[level] += 1
+            if count := verb.partition("+")[2]:
+                further = list(itertools.islice(client.lines, int(count)))
+                assert trace is None or further == [b"| " + at for at in trace]
     raise AssertionError("the hub hung up")

@@ -11,20 +11,24 @@ from bursts import share_a_burst
 from harness import (
     PORT,
     SERVICE_TOKEN,
-    TRACE,
-    WATCHER_TOKEN,
-    Client,
+    at_once,
+    catch_up,
     fields,
+    fill_backlogs,
+    fill_separate_backlogs,
+    filler,
     frozen,
     leave,
-    read_until_caught_up,
+    read_on,
     run,
-    send_all,
+    send_and_finish,
     service,
     take_every_seat,
     watcher,
+    watcher_behind,
 )
 
+TRACE = [b"\tat frame %d\n" % i for i in range(20)]
 SIOCOUTQNSD = 0x894B  # Asks Linux how many bytes a socket has yet to send.
 
 
@@ -33,13 +37,9 @@ def a_flood_costs_a_slow_watcher_only_debug_entries(_hub):
     noise = b"log debug shop.db " + b"x" * 80 + b"\n"
     trace = b"log+20 error shop boom\n" + b"".join(TRACE)
     entries = (noise * 99 + trace) * 100
-    senders = [threading.Thread(target=send_all, args=(service("shop"), entries)) for _ in range(50)]
-    for sender in senders:
-        sender.start()
-    for sender in senders:
-        sender.join()
+    at_once(lambda shop: send_and_finish(shop, entries), [service("shop") for _ in range(50)])
 
-    delivered, dropped = read_until_caught_up(slow)
+    delivered, dropped = catch_up(slow, TRACE)
     assert delivered["error"] == 5_000 and list(dropped) == ["debug"]
     assert delivered["debug"] + dropped["debug"] == 495_000
 
@@ -53,12 +53,8 @@ def a_watcher_can_turn_a_flood_off(_hub):
         while not is_over.is_set():
             shop.socket.sendall(b"log debug shop noise\n" * 1000)
 
-    def read_on():
-        while ann.socket.recv(1 << 20):
-            pass
-
     senders = [threading.Thread(target=flood, args=(shop,), daemon=True) for shop in shops]
-    for thread in senders + [threading.Thread(target=read_on, daemon=True)]:
+    for thread in senders + [threading.Thread(target=read_on, args=(ann,), daemon=True)]:
         thread.start()
     time.sleep(1)
     ann.socket.sendall(b"unwatch shop\n")
@@ -136,23 +132,23 @@ def a_job_that_finishes_as_the_readme_says_loses_no_entries(_hub):
         job.shutdown(socket.SHUT_WR)
         while job.recv(1024):
             pass
-    delivered, dropped = read_until_caught_up(ann)
-    assert delivered["info"] + dropped.get("info", 0) == 50_000
+    delivered, dropped = catch_up(ann)
+    assert delivered["info"] + dropped["info"] == 50_000
+
+
+def a_bad_line_is_reported_after_the_burst_before_it(_hub):
+    ann, shop = watcher("watch shop info"), service("shop")
+    shop.socket.sendall(b"log info shop x\n" * 50_000)
+    assert shop.ask("end").startswith(b"error expected: log")
+    delivered, dropped = catch_up(ann)
+    assert delivered["info"] + dropped["info"] == 50_000
 
 
 def a_wild_count_is_reported_though_the_service_sends_on(_hub):
     ann, shop = watcher("watch * info"), service("shop")
     shop.socket.sendall(b"log+1000000 error shop.cart boom\n" + b"log error shop more\n" * 100_000)
     assert shop.lines.read() == b"error an entry can have at most 100000 more lines\n"
-    assert read_until_caught_up(ann) == ({}, {"error": 1})
-
-
-def watcher_behind():
-    """Returns a watcher whose socket is full, and the service that flooded it."""
-    slow, shop = watcher("watch shop debug"), service("shop")
-    send_all(service("shop"), (b"log debug shop ".ljust(99, b"x") + b"\n") * 100_000)
-    shop.socket.settimeout(5)
-    return slow, shop
+    assert catch_up(ann) == ({}, {"error": 1})
 
 
 def a_watcher_who_reads_nothing_can_turn_a_flood_off(_hub):
@@ -184,31 +180,22 @@ def a_shutdown_finishes_a_stuck_write(hub):
 
 
 def stalled_watchers_cannot_fill_the_memory(_hub):
-    watchers = []
-    while (client := Client(f"watcher {WATCHER_TOKEN}")).welcome == b"ok\n":
-        assert client.ask(f"watch shop.w{len(watchers)} info") == b"ok\n"
-        watchers.append(client)
-    assert client.welcome == b"error the hub is full\n" and 5 <= len(watchers) < 16
+    watchers = take_every_seat()
+    assert 5 <= len(watchers) < 16
 
     # Each is sent 60 of the largest entries, whose bytes each grow to three on the way.
-    for number in range(len(watchers)):
+    for number, client in enumerate(watchers):
+        assert client.ask(f"watch shop.w{number} info") == b"ok\n"
         header = b"log info shop.w%d " % number
-        send_all(service("shop"), (header.ljust(256 << 10, b"\x1b") + b"\n") * 60)
+        send_and_finish(service("shop"), (header.ljust(256 << 10, b"\x1b") + b"\n") * 60)
     for client in watchers:
-        delivered, dropped = read_until_caught_up(client)
+        delivered, dropped = catch_up(client)
         assert delivered["info"] + dropped["info"] == 60
-
-
-def fill_backlogs(watchers, logger):
-    for client in watchers:
-        assert client.ask(f"watch {logger} info") == b"ok\n"
-    send_all(service(logger), (f"log info {logger} ".encode().ljust(10_000, b"x") + b"\n") * 500)
 
 
 def a_watcher_can_come_back_while_the_others_are_behind(_hub):
     ann, *others = take_every_seat()
-    for number, client in enumerate(others):
-        fill_backlogs([client], f"shop.w{number}")
+    fill_separate_backlogs(others)
     leave([ann])
     watcher()
 
@@ -220,8 +207,10 @@ def the_number_of_seats_never_changes(_hub):
     for count in [1, seats // 2, seats]:
         for is_shared in [True, False]:
             behind = [watcher() for _ in range(count)]
-            for number, group in enumerate([behind] if is_shared else [[each] for each in behind]):
-                fill_backlogs(group, f"shop.w{number}")
+            if is_shared:
+                fill_backlogs(behind, "shop")
+            else:
+                fill_separate_backlogs(behind)
             everyone = behind + take_every_seat()
             assert len(everyone) == seats, f"{len(everyone)} seats of {seats}, with {count} behind"
             leave(everyone)
@@ -229,13 +218,12 @@ def the_number_of_seats_never_changes(_hub):
 
 def every_watcher_pauses_with_a_full_backlog(hub):
     everyone = take_every_seat()
-    for number, client in enumerate(everyone):
+    for client in everyone:
         assert client.ask("pause") == b"ok\n"
-        fill_backlogs([client], f"shop.w{number}")
+    fill_separate_backlogs(everyone)
 
     def held(number):
-        entry = (b"log info shop.w%d " % number).ljust(10_000, b"x") + b"\n"
-        return b"dropped 86 info=86\n" + entry * 414
+        return b"dropped 86 info=86\n" + filler(f"shop.w{number}") * 414
 
     assert everyone[0].ask("resume") == b"ok\n"
     assert everyone[0].lines.read(len(held(0))) == held(0)
@@ -303,6 +291,7 @@ checks = [
     (a_flood_holds_up_no_command_newcomer_or_other_service, "2G"),
     (a_service_that_exits_loses_no_entries, "256M"),
     (a_job_that_finishes_as_the_readme_says_loses_no_entries, "256M"),
+    (a_bad_line_is_reported_after_the_burst_before_it, "256M"),
     (a_wild_count_is_reported_though_the_service_sends_on, "256M"),
     (a_watcher_who_reads_nothing_can_turn_a_flood_off, "256M"),
     (a_shutdown_finishes_a_stuck_write, "256M"),

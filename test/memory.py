@@ -4,24 +4,26 @@ import collections
 import select
 import time
 
-from bursts import expect_whole_burst, no_burst_cuts_anyone_off_at_a_full_hub, send_and_finish
-from harness import WATCHER_TOKEN, Client, fields, run, send_all, service, watcher
+from bursts import expect_whole_burst, no_burst_cuts_anyone_off_at_a_full_hub
+from harness import (
+    WATCHER_TOKEN,
+    Client,
+    fields,
+    fill_separate_backlogs,
+    run,
+    send_and_finish,
+    service,
+    watcher,
+)
 
 TRACE = b"log+1 error mail boom\n" + b"x" * 250_000 + b"\n"
 LINE = b"log error mail " + b"x" * 250_000 + b"\n"
 
 
-def fill_backlogs(count):
-    """Returns that many paused watchers, each with a full backlog of its own."""
-    paused = [watcher(f"watch shop.w{number} info", "pause") for number in range(count)]
-    for number in range(count):
-        send_all(service("shop"), (b"log info shop.w%d %s\n" % (number, b"x" * 10_000)) * 420)
-    return paused
-
-
 def burst_from_500(paused_count, entry):
     def check(_hub):
-        ann, paused = watcher("watch mail info"), fill_backlogs(paused_count)
+        ann, paused = watcher("watch mail info"), [watcher("pause") for _ in range(paused_count)]
+        fill_separate_backlogs(paused)
         expect_whole_burst(ann, [service("mail") for _ in range(500)], entry, count=3)
         for client in paused:
             assert client.ask("levels").startswith(b"levels shop.w")
@@ -55,7 +57,7 @@ def services_can_take_every_connection(_hub):
     shops = [service("shop") for _ in range(512)]
     assert all(shop.welcome == b"ok\n" for shop in shops)
     assert Client(f"watcher {WATCHER_TOKEN}").welcome == b"error the hub is full\n"
-    assert send_and_finish(shops[0], b"") == []
+    send_and_finish(shops[0], b"")
     time.sleep(1)
     watcher()
 
