@@ -49,13 +49,6 @@ def check_burst(services, count, text_size):
         assert unread == 0
 
 
-def check_burst_with_little_memory():
-    """The watcher may lose entries here, but no service may be cut off."""
-    with running_hub(STET_MEMORY="256M"):
-        stats, _ = watch_burst(services=500, count=2, text_size=250_000)
-        assert stats["matched"] == stats["delivered"] + stats["dropped"] == 1_000, stats
-
-
 def time_for_crowd(watchers, services):
     with running_hub():
         mail_reader = watcher("watch shop debug", "watch mail info")
@@ -91,7 +84,6 @@ if __name__ == "__main__":
     check_burst(services=500, count=200, text_size=1_000)
     check_burst(services=500, count=10, text_size=10_000)
     check_burst(services=50, count=8, text_size=250_000)
-    check_burst_with_little_memory()
     check_crowd(watchers=20)
     check_crowd(watchers=100)
     print("passed")

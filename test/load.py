@@ -1,6 +1,5 @@
 #!/usr/bin/env python3
 """Floods the built hub, and gives it the most watchers, choices and replicas, on real sockets."""
-import concurrent.futures
 import fcntl
 import os
 import socket
@@ -14,16 +13,12 @@ from harness import (
     at_once,
     catch_up,
     fields,
-    fill_backlogs,
-    fill_separate_backlogs,
-    filler,
     frozen,
     leave,
     read_on,
     run,
     send_and_finish,
     service,
-    take_every_seat,
     watcher,
     watcher_behind,
 )
@@ -167,76 +162,6 @@ def a_watcher_who_reads_nothing_can_turn_a_flood_off(_hub):
     assert replies == [b"levels shop=debug\n", b"ok\n", b"ok\n"]
 
 
-def a_shutdown_finishes_a_stuck_write(hub):
-    slow, _ = watcher_behind()
-    hub.terminate()
-    time.sleep(0.5)
-    *lines, last = slow.lines.readlines()
-    entries = [line for line in lines if line.startswith(b"log ")]
-    dropped = sum(fields(line)["debug"] for line in lines if not line.startswith(b"log "))
-    assert all(len(line) == 100 for line in entries)
-    assert len(entries) + dropped == 100_000 and last == b"bye\n"
-    assert hub.wait(20) == 0
-
-
-def stalled_watchers_cannot_fill_the_memory(_hub):
-    watchers = take_every_seat()
-    assert 5 <= len(watchers) < 16
-
-    # Each is sent 60 of the largest entries, whose bytes each grow to three on the way.
-    for number, client in enumerate(watchers):
-        assert client.ask(f"watch shop.w{number} info") == b"ok\n"
-        header = b"log info shop.w%d " % number
-        send_and_finish(service("shop"), (header.ljust(256 << 10, b"\x1b") + b"\n") * 60)
-    for client in watchers:
-        delivered, dropped = catch_up(client)
-        assert delivered["info"] + dropped["info"] == 60
-
-
-def a_watcher_can_come_back_while_the_others_are_behind(_hub):
-    ann, *others = take_every_seat()
-    fill_separate_backlogs(others)
-    leave([ann])
-    watcher()
-
-
-def the_number_of_seats_never_changes(_hub):
-    """Backlogs that hold the same entries share their memory, but may stop at any time."""
-    leave(everyone := take_every_seat())
-    seats = len(everyone)
-    for count in [1, seats // 2, seats]:
-        for is_shared in [True, False]:
-            behind = [watcher() for _ in range(count)]
-            if is_shared:
-                fill_backlogs(behind, "shop")
-            else:
-                fill_separate_backlogs(behind)
-            everyone = behind + take_every_seat()
-            assert len(everyone) == seats, f"{len(everyone)} seats of {seats}, with {count} behind"
-            leave(everyone)
-
-
-def every_watcher_pauses_with_a_full_backlog(hub):
-    everyone = take_every_seat()
-    for client in everyone:
-        assert client.ask("pause") == b"ok\n"
-    fill_separate_backlogs(everyone)
-
-    def held(number):
-        return b"dropped 86 info=86\n" + filler(f"shop.w{number}") * 414
-
-    assert everyone[0].ask("resume") == b"ok\n"
-    assert everyone[0].lines.read(len(held(0))) == held(0)
-
-    # A shutdown ends all the other pauses at once.
-    with concurrent.futures.ThreadPoolExecutor(len(everyone)) as pool:
-        texts = pool.map(lambda client: client.lines.read(), everyone[1:])
-        hub.terminate()
-        for number, text in enumerate(texts, 1):
-            assert text == held(number) + b"bye\n", (number, len(text), text[-40:])
-    assert hub.wait(20) == 0
-
-
 def the_most_watchers_set_the_most_loggers(_hub):
     watchers = [watcher(*(f"watch shop.w{i}.n{j} debug" for j in range(100))) for i in range(100)]
     shop = service("shop")
@@ -294,12 +219,6 @@ checks = [
     (a_bad_line_is_reported_after_the_burst_before_it, "256M"),
     (a_wild_count_is_reported_though_the_service_sends_on, "256M"),
     (a_watcher_who_reads_nothing_can_turn_a_flood_off, "256M"),
-    (a_shutdown_finishes_a_stuck_write, "256M"),
-    (stalled_watchers_cannot_fill_the_memory, "128M"),
-    (a_watcher_can_come_back_while_the_others_are_behind, "128M"),
-    (the_number_of_seats_never_changes, "128M"),
-    (every_watcher_pauses_with_a_full_backlog, "128M"),
-    (every_watcher_pauses_with_a_full_backlog, "2G"),
     (the_most_watchers_set_the_most_loggers, "2G"),
     (a_change_soon_reaches_900_replicas, "2G"),
     (the_most_watchers_single_out_every_replica, "2G"),

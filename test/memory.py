@@ -1,5 +1,5 @@
 #!/usr/bin/env python3
-"""Sends the built hub bursts of large entries while it has little memory."""
+"""Runs the built hub with little memory: large entries, full backlogs and too many clients."""
 import collections
 import select
 import time
@@ -8,11 +8,15 @@ from bursts import expect_whole_burst, no_burst_cuts_anyone_off_at_a_full_hub
 from harness import (
     WATCHER_TOKEN,
     Client,
+    catch_up,
     fields,
+    fill_backlogs,
     fill_separate_backlogs,
+    leave,
     run,
     send_and_finish,
     service,
+    take_every_seat,
     watcher,
 )
 
@@ -53,6 +57,43 @@ def a_shutdown_frees_the_memory_that_a_large_entry_waits_for(hub):
     assert hub.wait(10) == 0
 
 
+def stalled_watchers_cannot_fill_the_memory(_hub):
+    watchers = take_every_seat()
+    assert 5 <= len(watchers) < 16
+
+    # Each is sent 60 of the largest entries, whose bytes each grow to three on the way.
+    for number, client in enumerate(watchers):
+        assert client.ask(f"watch shop.w{number} info") == b"ok\n"
+        header = b"log info shop.w%d " % number
+        send_and_finish(service("shop"), (header.ljust(256 << 10, b"\x1b") + b"\n") * 60)
+    for client in watchers:
+        delivered, dropped = catch_up(client)
+        assert delivered["info"] + dropped["info"] == 60
+
+
+def a_watcher_can_come_back_while_the_others_are_behind(_hub):
+    ann, *others = take_every_seat()
+    fill_separate_backlogs(others)
+    leave([ann])
+    watcher()
+
+
+def the_number_of_seats_never_changes(_hub):
+    """Backlogs that hold the same entries share their memory, but may stop at any time."""
+    leave(everyone := take_every_seat())
+    seats = len(everyone)
+    for count in [1, seats // 2, seats]:
+        for is_shared in [True, False]:
+            behind = [watcher() for _ in range(count)]
+            if is_shared:
+                fill_backlogs(behind, "shop")
+            else:
+                fill_separate_backlogs(behind)
+            everyone = behind + take_every_seat()
+            assert len(everyone) == seats, f"{len(everyone)} seats of {seats}, with {count} behind"
+            leave(everyone)
+
+
 def services_can_take_every_connection(_hub):
     shops = [service("shop") for _ in range(512)]
     assert all(shop.welcome == b"ok\n" for shop in shops)
@@ -68,8 +109,13 @@ checks = [
     for entry in [TRACE, LINE]
 ]
 checks += 2 * [(no_burst_cuts_anyone_off_at_a_full_hub(512), "128M")]
-checks += [(a_shutdown_frees_the_memory_that_a_large_entry_waits_for, "128M")]
-checks += [(services_can_take_every_connection, "128M")]
+checks += [
+    (a_shutdown_frees_the_memory_that_a_large_entry_waits_for, "128M"),
+    (stalled_watchers_cannot_fill_the_memory, "128M"),
+    (a_watcher_can_come_back_while_the_others_are_behind, "128M"),
+    (the_number_of_seats_never_changes, "128M"),
+    (services_can_take_every_connection, "128M"),
+]
 
 if __name__ == "__main__":
     run(checks)

@@ -1,5 +1,5 @@
 #!/usr/bin/env python3
-"""Shuts the built hub down on real sockets. These depend on timing, so each is run several times."""
+"""Shuts the built hub down on real sockets. Those that depend on timing are run several times."""
 import concurrent.futures
 import contextlib
 import fcntl
@@ -11,7 +11,20 @@ import struct
 import termios
 import time
 
-from harness import PORT, SERVICE_TOKEN, at_once, fields, frozen, run, service, watcher
+from harness import (
+    PORT,
+    SERVICE_TOKEN,
+    at_once,
+    fields,
+    fill_separate_backlogs,
+    filler,
+    frozen,
+    run,
+    service,
+    take_every_seat,
+    watcher,
+    watcher_behind,
+)
 
 LEFT_UNREAD = b"error entries were left unread\nbye\n"
 DRAW = random.Random(5)
@@ -55,6 +68,35 @@ def half_a_command_or_greeting_costs_paused_watchers_nothing(hub):
     time.sleep(0.1)
     for text in shut_down(hub, crowd):
         assert text == entries + b"bye\n", text[-40:]
+
+
+def a_shutdown_finishes_a_stuck_write(hub):
+    slow, _ = watcher_behind()
+    hub.terminate()
+    time.sleep(0.5)
+    *lines, last = slow.lines.readlines()
+    entries = [line for line in lines if line.startswith(b"log ")]
+    dropped = sum(fields(line)["debug"] for line in lines if not line.startswith(b"log "))
+    assert all(len(line) == 100 for line in entries)
+    assert len(entries) + dropped == 100_000 and last == b"bye\n"
+    assert hub.wait(20) == 0
+
+
+def every_watcher_pauses_with_a_full_backlog(hub):
+    everyone = take_every_seat()
+    for client in everyone:
+        assert client.ask("pause") == b"ok\n"
+    fill_separate_backlogs(everyone)
+
+    def held(number):
+        return b"dropped 86 info=86\n" + filler(f"shop.w{number}") * 414
+
+    assert everyone[0].ask("resume") == b"ok\n"
+    assert everyone[0].lines.read(len(held(0))) == held(0)
+
+    # A shutdown ends all the other pauses at once.
+    for number, text in enumerate(shut_down(hub, everyone[1:]), 1):
+        assert text == held(number) + b"bye\n", (number, len(text), text[-40:])
 
 
 def acknowledged(client_socket, sent):
@@ -194,8 +236,13 @@ checks = 3 * [
     (an_endless_stream_is_read_as_far_as_the_signal, "2G"),
 ]
 checks += 8 * [(a_plain_bye_means_that_nothing_was_missed, "2G")]
-checks += [(services_that_have_gone_are_read_too, "2G")]
-checks += [(everyone_is_told_if_there_is_too_much_to_read, "2G")]
+checks += [
+    (a_shutdown_finishes_a_stuck_write, "256M"),
+    (every_watcher_pauses_with_a_full_backlog, "128M"),
+    (every_watcher_pauses_with_a_full_backlog, "2G"),
+    (services_that_have_gone_are_read_too, "2G"),
+    (everyone_is_told_if_there_is_too_much_to_read, "2G"),
+]
 
 if __name__ == "__main__":
     run(checks)
