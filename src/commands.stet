@@ -1,0 +1,103 @@
+// A watcher's commands, and their replies.
+import tasks
+import server/listener
+import ./backlog { Tally }
+import ./demand { WatcherId }
+import ./ending { Cause }
+import ./feed
+import ./hub { Hub }
+import ./levels { Threshold }
+import ./name as names
+import ./replies { Replies }
+import ./roster { Roster }
+import ./scope { Scope }
+
+const max_line_size = 1024
+
+// To stop reading commands at this limit would leave an `unwatch` waiting, so the hub hangs up.
+const max_unsent_replies = 256 << 10
+
+type Command =
+  | choose(target: Scope, threshold: Threshold?)
+  | list_choices
+  | list_services(logger: Text)
+  | show_stats
+  | pause
+  | resume
+
+table Mistake     | message: Str {
+  unknown_command | "the commands are: watch LOGGER[@INSTANCE] LEVEL, unwatch LOGGER[@INSTANCE], levels, stats, services [LOGGER], pause, resume"
+  bad_level       | "the levels are: trace debug info warn error fatal off"
+}
+
+// Carries out each command as it arrives. It returns if the watcher leaves too many replies unread.
+pub fn read_commands(edit connection: listener.Connection, id: WatcherId) -> Cause {
+  // A list of services can be over the limit by itself, so there's room for one besides.
+  var longest_list = 0
+  loop {
+    connection.mark_idle()
+    line = connection.read_line(max_line_size)
+    room = max_unsent_replies + longest_list
+    if not hub.news_for(id).wait_until(1s, () => Replies.size() < room) {
+      if tasks.is_canceled() { fail listener.EndReason.aborted }  // It hasn't had its second.
+      Replies.add("error too many unread replies\n")
+      return :mistake
+    }
+
+    command = parse_command(line.utf8_lossy()) catch mistake {
+      message = match mistake {
+        Mistake(why) => why.message
+        scope.Mistake(why) => why.message
+      }
+
+      Replies.add("error {message}\n")
+      continue
+    }
+
+    reply = answer(id, command)
+    if command is :list_services(_) { longest_list = max(longest_list, reply.size) }
+    Replies.add(reply)
+  }
+}
+
+fn parse_command(line: Str) -> Command {
+  match line.words().list() {
+    ["watch", word, level] => {
+      :choose(scope.parse(word), levels.parse_threshold(level) else fail Mistake.bad_level)
+    }
+    ["unwatch", word] => :choose(scope.parse(word), none)
+    ["levels"] => :list_choices
+    ["stats"] => :show_stats
+    ["services"] => :list_services("")
+    ["services", name] => :list_services(names.parse(name) else fail scope.Mistake.bad_name)
+    ["pause"] => :pause
+    ["resume"] => :resume
+    else => fail Mistake.unknown_command
+  }
+}
+
+fn answer(id: WatcherId, command: Command) -> Text {
+  match command {
+    :choose(target, threshold) => {
+      if Hub.choose(id, target, threshold) { return "ok\n" }
+      "error at most {hub.max_choices} loggers can have a level\n"
+    }
+    :list_choices => Hub.choices(id).to_line()
+    :list_services(logger) => roster.to_line(Roster.tally(logger))
+    :show_stats => {
+      // The losses go first, so that the counts agree with all that the watcher has read.
+      news = Hub.take_news(id, 0)
+      feed.news_text(news) + stats_line(news.tally)
+    }
+    :pause | :resume => {
+      // Nothing waits between this and adding the reply, so no batch lands on the wrong side of it.
+      Hub.set_paused(id, command is :pause)
+      "ok\n"
+    }
+  }
+}
+
+fn stats_line(tally: Tally) -> Text {
+  Tally { matched, delivered, waiting, dropped } = tally
+  "stats matched={matched} delivered={delivered} waiting={waiting} dropped={dropped}\n"
+}
