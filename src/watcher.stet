@@ -49,30 +49,35 @@ fn follow(edit connection: listener.Connection, seat: Seat) fails listener.EndRe
   // The last write can be slow too, and the services shouldn't go on sending meanwhile.
   Hub.withdraw(seat.id)
   var last = ending.still_owed(cause, unsent)
+  if cause is :ended(:draining) { last = drain_backlog(connection, seat, last) }
+  ending.finish(edit connection, last, cause)
+}
 
-  // At a shutdown, what's still waiting goes out now, ahead of the goodbye.
-  while cause is :ended(:draining) and Hub.has_news(seat.id) {
+// Returns why the watcher's commands ended.
+fn obey(edit connection: listener.Connection, seat: Seat) -> Cause {
+  socket = connection.socket
+  shutdown.interrupt(socket, () => commands.read_commands(edit connection, seat.id)) catch reason {
+    if reason is :draining { wait_for_last_entries(seat) }
+    :ended(reason)
+  }
+}
+
+// A shutdown's first part. It ends any pause, and the watcher's choices stay in force, with its
+// writer still running, until the services have been read.
+fn wait_for_last_entries(seat: Seat) {
+  Hub.set_paused(seat.id, false)
+  shutdown.wait_for(:flushing)
+}
+
+// A shutdown's second part, once the writer has stopped. It sends `owed` and all that's still
+// waiting, except for the last piece, which it returns.
+fn drain_backlog(connection: listener.Connection, seat: Seat, take owed: List<u8>) -> List<u8> {
+  var last = owed
+  while Hub.has_news(seat.id) {
     ending.send(connection, last)
     last = feed.take_batch(seat.id).into_bytes()
   }
 
-  if cause is :ended(:draining) and Shutdown.has_left_unread() {
-    last.extend(shutdown.unread_error)
-  }
-
-  ending.finish(edit connection, last, cause)
-}
-
-// Returns why the watcher's commands ended. A shutdown ends any pause, and its choices then stay in
-// force until the services have been read.
-fn obey(edit connection: listener.Connection, seat: Seat) -> Cause {
-  socket = connection.socket
-  shutdown.interrupt(socket, () => commands.read_commands(edit connection, seat.id)) catch reason {
-    if reason is :draining {
-      Hub.set_paused(seat.id, false)
-      shutdown.wait_for(:flushing)
-    }
-
-    :ended(reason)
-  }
+  if Shutdown.has_left_unread() { last.extend(shutdown.unread_error) }
+  last
 }
