@@ -14,9 +14,6 @@ import ./scope { Scope }
 
 const max_line_size = 1024
 
-// To stop reading commands at this limit would leave an `unwatch` waiting, so the hub hangs up.
-const max_unsent_replies = 256 << 10
-
 type Command =
   | choose(target: Scope, threshold: Threshold?)
   | list_choices
@@ -32,13 +29,12 @@ table Mistake     | message: Str {
 
 // Carries out each command as it arrives. It returns if the watcher leaves too many replies unread.
 pub fn read_commands(edit connection: listener.Connection, id: WatcherId) -> Cause {
-  // A list of services can be over the limit by itself, so there's room for one besides.
-  var longest_list = 0
   loop {
     connection.mark_idle()
     line = connection.read_line(max_line_size)
-    room = max_unsent_replies + longest_list
-    if not hub.news_for(id).wait_until(1s, () => Replies.size() < room) {
+
+    // To wait any longer could leave an `unwatch` unread, so the hub hangs up.
+    if not hub.news_for(id).wait_until(1s, () => not Replies.is_full()) {
       if tasks.is_canceled() { fail listener.EndReason.aborted }  // It hasn't had its second.
       Replies.add("error too many unread replies\n")
       return :mistake
@@ -54,9 +50,7 @@ pub fn read_commands(edit connection: listener.Connection, id: WatcherId) -> Cau
       continue
     }
 
-    reply = answer(id, command)
-    if command is :list_services(_) { longest_list = max(longest_list, reply.size) }
-    Replies.add(reply)
+    carry_out(id, command)
   }
 }
 
@@ -76,23 +70,24 @@ fn parse_command(line: Str) -> Command {
   }
 }
 
-fn answer(id: WatcherId, command: Command) -> Text {
+fn carry_out(id: WatcherId, command: Command) {
   match command {
-    :choose(target, threshold) => {
-      if Hub.choose(id, target, threshold) { return "ok\n" }
-      "error at most {hub.max_choices} loggers can have a level\n"
+    :choose(target, threshold) => if Hub.choose(id, target, threshold) {
+      Replies.add("ok\n")
+    } else {
+      Replies.add("error at most {hub.max_choices} loggers can have a level\n")
     }
-    :list_choices => Hub.choices(id).to_line()
-    :list_services(logger) => roster.to_line(Roster.tally(logger))
+    :list_choices => Replies.add(Hub.choices(id).to_line())
+    :list_services(logger) => Replies.add_list(roster.to_line(Roster.tally(logger)))
     :show_stats => {
       // The losses go first, so that the counts agree with all that the watcher has read.
       news = Hub.take_news(id, 0)
-      feed.news_text(news) + stats_line(news.tally)
+      Replies.add(feed.news_text(news) + stats_line(news.tally))
     }
     :pause | :resume => {
-      // Nothing waits between this and adding the reply, so no batch lands on the wrong side of it.
+      // Nothing waits between these two, so no batch lands on the wrong side of the reply.
       Hub.set_paused(id, command is :pause)
-      "ok\n"
+      Replies.add("ok\n")
     }
   }
 }

@@ -50,7 +50,7 @@ fn write(socket: net.Conn, id: WatcherId, bytes: [u8]) -> (Net.write, Int) {
   (outcome, at_once + later)
 }
 
-fn has_output(id: WatcherId) -> Bool { Replies.size() > 0 or Hub.has_news(id) }
+fn has_output(id: WatcherId) -> Bool { not Replies.is_empty() or Hub.has_news(id) }
 
 // Takes the watcher's next batch from its backlog, which counts it as delivered.
 pub fn take_batch(id: WatcherId) -> Text { news_text(Hub.take_news(id, batch_size)) }

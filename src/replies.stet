@@ -4,10 +4,12 @@ must only panic explicitly
 
 import tasks
 
-pub shared port Replies = Outbox { add, take_all, size }
+const max_unsent = 256 << 10
+
+pub shared port Replies = Outbox { add, add_list, take_all, is_empty, is_full }
 
 // `changed` is woken whenever replies are added or taken.
-pub type Outbox { changed: tasks.Notify, text: Text = "" }
+pub type Outbox { changed: tasks.Notify, text: Text = "", longest_list: Size = 0 }
 
 pub fn new(changed: tasks.Notify) -> Outbox { Outbox { changed } }
 
@@ -18,6 +20,14 @@ pub fn Outbox.add(edit self, reply: Str) {
   @changed.wake_all()
 }
 
+// Adds a reply that can be over the limit by itself. From then on, one like it fits besides.
+pub fn Outbox.add_list(edit self, reply: Str) {
+  claim @text == old @text + reply
+
+  @longest_list = max(@longest_list, reply.size)
+  @add(reply)
+}
+
 pub fn Outbox.take_all(edit self) -> Text {
   claim result == old @text and @text.is_empty()
 
@@ -25,4 +35,6 @@ pub fn Outbox.take_all(edit self) -> Text {
   replace(edit @text, "")
 }
 
-pub fn Outbox.size(self) -> Int { @text.size }
+pub fn Outbox.is_empty(self) -> Bool { @text.is_empty() }
+
+pub fn Outbox.is_full(self) -> Bool { @text.size >= max_unsent + @longest_list }

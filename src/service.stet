@@ -74,7 +74,7 @@ fn write_levels(socket: net.Conn, service: Scope) -> List<u8>? {
 }
 
 fn has_output(seen_version: Int?) -> Bool {
-  Replies.size() > 0 or seen_version != Hub.demand_version()
+  not Replies.is_empty() or seen_version != Hub.demand_version()
 }
 
 // Returns why the reading ended, having let go of all that it held.
