@@ -81,8 +81,8 @@ fn carry_out(id: WatcherId, command: Command) {
     :list_services(logger) => Replies.add_list(roster.to_line(Roster.tally(logger)))
     :show_stats => {
       // The losses go first, so that the counts agree with all that the watcher has read.
-      news = Hub.take_news(id, 0)
-      Replies.add(feed.news_text(news) + stats_line(news.tally))
+      counts = Hub.take_counts(id)
+      Replies.add(feed.drops_line(counts.drops) + stats_line(counts.tally))
     }
     :pause | :resume => {
       // Nothing waits between these two, so no batch lands on the wrong side of the reply.

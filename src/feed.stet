@@ -55,7 +55,7 @@ fn has_output(id: WatcherId) -> Bool { not Replies.is_empty() or Hub.has_news(id
 // Takes the watcher's next batch from its backlog, which counts it as delivered.
 pub fn take_batch(id: WatcherId) -> Text { news_text(Hub.take_news(id, batch_size)) }
 
-pub fn news_text(news: News) -> Text {
+fn news_text(news: News) -> Text {
   claim result.bytes
     == drops_line(news.drops).bytes + news.entries.flat_map(entry => entry.message.bytes)
 
@@ -65,7 +65,7 @@ pub fn news_text(news: News) -> Text {
 }
 
 // A line such as `dropped 12 debug=10 info=2`, or nothing if there were no drops.
-fn drops_line(drops: PerLevel) -> Text {
+pub fn drops_line(drops: PerLevel) -> Text {
   claim result.is_empty() == (every count in drops { count == 0 })
   claim result.is_empty() or result.starts_with("dropped {drops.sum()} ")
 

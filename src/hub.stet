@@ -32,6 +32,7 @@ pub shared port Hub = State {
   publish,
   has_news,
   take_news,
+  take_counts,
   set_paused,
   set_writable,
   owes_a_write,
@@ -71,8 +72,11 @@ spec fn choice(state: State, id: WatcherId, name: Str, instance: Instance?) -> T
   (try state.demand.wishes.get(id)).get(name, instance)
 }
 
-// What a watcher is to be sent next, and its counts once it has been.
-pub data News { drops: PerLevel, entries: List<Waiting>, tally: Tally }
+// What a watcher is to be sent next.
+pub data News { drops: PerLevel, entries: List<Waiting> }
+
+// The losses that a watcher is to be told of, and its counts once it has been.
+pub data Counts { drops: PerLevel, tally: Tally }
 
 pub fn new(seats: SeatCount, capacity: Capacity) -> State { State { seats, capacity } }
 
@@ -263,19 +267,11 @@ pub fn State.take_news(edit self, id: WatcherId, enough: Size) -> News {
   claim if @paused.has(id) {
     result.entries.is_empty()
   } else {
-    backlog.is_batch(result.entries, enough, result.tally.waiting)
+    backlog.is_batch(result.entries, enough, @backlogs[id].waiting())
   }
 
-  // The counts add up, and they go up by just what the watcher is sent.
-  claim result.tally.matched == result.tally.delivered + result.tally.waiting + result.tally.dropped
-  claim result.tally == @backlogs[id].tally()
-    and result.tally.matched == (old @backlogs)[id].matched
-  claim result.tally.delivered == (old @backlogs)[id].delivered + result.entries.size
-  claim result.tally.dropped == (old @backlogs)[id].reported + result.drops.sum()
-  claim result.drops == (old @backlogs)[id].unreported
-  claim @backlogs[id].reported == result.tally.dropped
-
-  claim if not @paused.has(id) and enough > 0 and result.tally.waiting > 0 {
+  claim were_counted((old @backlogs)[id], @backlogs[id], result.entries.size, result.drops)
+  claim if not @paused.has(id) and enough > 0 and @backlogs[id].waiting() > 0 {
     not result.entries.is_empty()
   }
 
@@ -285,9 +281,31 @@ pub fn State.take_news(edit self, id: WatcherId, enough: Size) -> News {
   edit waiting = @backlogs.get(id) else no_such_watcher()
   entries = waiting.deliver_batch(if @paused.has(id) { 0 } else { enough })
   drops = waiting.report_drops()
-  tally = waiting.tally()
   @release_services()
-  News { drops, entries, tally }
+  News { drops, entries }
+}
+
+// Takes the losses that the watcher hasn't been told of, even if it's paused, and no entry.
+pub fn State.take_counts(edit self, id: WatcherId) -> Counts {
+  claim identical(@backlogs[id].lanes, (old @backlogs)[id].lanes)
+  claim were_counted((old @backlogs)[id], @backlogs[id], 0, result.drops)
+  claim result.tally == @backlogs[id].tally()
+  claim result.tally.matched == result.tally.delivered + result.tally.waiting + result.tally.dropped
+  claim identical(@paused, old @paused)
+  claim identical(@demand, old @demand) and others_are_untouched(old self, self, id)
+
+  edit waiting = @backlogs.get(id) else no_such_watcher()
+  drops = waiting.report_drops()
+  Counts { drops, tally: waiting.tally() }
+}
+
+// Whether a backlog's counts went up by just what its watcher was sent, which left no drop untold.
+spec fn were_counted(before: Backlog, after: Backlog, entries: Int, drops: PerLevel) -> Bool {
+  after.matched == before.matched
+    and after.delivered == before.delivered + entries
+    and after.dropped == before.reported + drops.sum()
+    and after.reported == after.dropped
+    and drops == before.unreported
 }
 
 pub fn State.set_paused(edit self, id: WatcherId, is_paused: Bool) {

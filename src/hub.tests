@@ -20,6 +20,7 @@ type Step =
   | log(Logger, Replica, Rank, size: u8)
   | log_too_large(Logger, Replica, Rank)
   | read(Seat, enough: u8)
+  | stats(Seat)
 
 // By logger and instance.
 type Ranks = Map<(Text, Text), Int>
@@ -71,7 +72,11 @@ fn ModelWatcher.expect_news(edit self, news: News, enough: Int) {
 
   expect news.entries.map(entry => copy entry.message.value) == texts
   expect news.drops == replace(edit @untold, [0; 6])
-  expect news.tally
+}
+
+fn ModelWatcher.expect_counts(edit self, counts: Counts) {
+  expect counts.drops == replace(edit @untold, [0; 6])
+  expect counts.tally
     == Tally { matched: @matched, delivered: @delivered, waiting: @waiting.size, dropped: @dropped }
 }
 
@@ -141,7 +146,9 @@ fn take_step(edit state: State, edit watchers: List<ModelWatcher>, step: Step, n
     :read(seat, enough) => {
       news = state.take_news(watchers[seat].id, enough)
       watchers[seat].expect_news(news, enough)
+      watchers[seat].expect_counts(state.take_counts(watchers[seat].id))
     }
+    :stats(seat) => watchers[seat].expect_counts(state.take_counts(watchers[seat].id))
   }
 }
 
@@ -164,5 +171,8 @@ test "the hub agrees with a plain model" (steps: List<Step>) {
     take_step(edit state, edit watchers, :set_paused(seat, false), 0)
   }
 
-  for edit each in watchers { each.expect_news(state.take_news(each.id, 1000), 1000) }
+  for edit each in watchers {
+    each.expect_news(state.take_news(each.id, 1000), 1000)
+    each.expect_counts(state.take_counts(each.id))
+  }
 }

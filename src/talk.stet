@@ -40,6 +40,7 @@ pub fn handle_connection(edit connection: listener.Connection, access: Access) {
   // Only a client who has signed in reaches the shared state, and only a watcher is sent entries.
   claim never uses Hub except [service.serve, watcher.serve]
   claim never uses Hub.take_news except [watcher.serve]
+  claim never uses Hub.take_counts except [watcher.serve]
   claim never uses Roster.add except [service.serve]
   claim never uses Roster.tally except [watcher.serve]
   claim before watcher.serve(_) { sign_in returned :watcher }
