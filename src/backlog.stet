@@ -172,7 +172,7 @@ proof fn popping_keeps_order(
   claim has_no_ties(after) and every lane in after { is_in_order(items(lane), next_number) }
 }
 
-// Counts an entry that was too large for the hub to read.
+// Counts an entry as dropped that the hub didn't read whole, and so never offered.
 pub fn Backlog.miss(edit self, level: Level) {
   claim was_missed(old self, self, level)
 

@@ -38,23 +38,25 @@ pub shared port Hub = State {
   owes_a_write,
 }
 
+// All that the hub keeps for one watcher but its wish, which `demand` combines with the others.
+type Watcher {
+  backlog: Backlog,
+  is_paused: Bool = false,
+  is_writable: Bool = false,  // whether its connection takes all that it's sent
+}
+
 pub type State {
   seats: SeatCount,
   capacity: Capacity,  // of each backlog
-  backlogs: Map<WatcherId, Backlog> = Map(),
+  watchers: Map<WatcherId, Watcher> = Map(),
   demand: Demand = Demand(),
   version: Size = 0,  // Counts the changes to `demand`.
   next_id: Size = 0,
-  writable: Set<WatcherId> = Set(),  // the watchers whose connections take all that they're sent
-  paused: Set<WatcherId> = Set(),
 }
   // Only the watchers who are here have a say in what services send.
-  claim every id: WatcherId { @demand.wishes.has(id) == @backlogs.has(id) }
-  claim every id, each in @backlogs { id < @next_id and each.capacity == @capacity }
-  claim every id: WatcherId {
-    if @paused.has(id) { @backlogs.has(id) }
-  }
-  claim @backlogs.size <= @seats
+  claim every id: WatcherId { @demand.wishes.has(id) == @watchers.has(id) }
+  claim every id, each in @watchers { id < @next_id and each.backlog.capacity == @capacity }
+  claim @watchers.size <= @seats
   claim every _, choices in @demand.wishes { choices.size <= max_choices }
 
   // Services look again only when the version changes, so no wish may change without it.
@@ -85,43 +87,41 @@ pub fn news_for(id: WatcherId) -> tasks.Notify { news_arrived.derive(id) }
 
 // Returns none if the hub has all the watchers that it can take.
 pub fn State.join(edit self) -> WatcherId? {
-  claim (result is none) == (old @backlogs.size == @seats)
+  claim (result is none) == (old @watchers.size == @seats)
   claim if result is some(id) {
-    not (old @backlogs).has(id)
+    not (old @watchers).has(id)
       and wish.is_empty(@demand.wishes[id])
-      and @backlogs[id].matched == 0
-      and not @paused.has(id)
+      and @watchers[id].backlog.matched == 0
+      and not @watchers[id].is_paused
       and others_are_untouched(old self, self, id)
   } else {
     identical(self, old self)
   }
 
-  if @backlogs.size >= @seats { return none }
+  if @watchers.size >= @seats { return none }
   id = @next_id
   @next_id += 1
-  @backlogs[id] = Backlog(@capacity)
+  @watchers[id] = Watcher { backlog: Backlog(@capacity) }
   @demand.set(id, Wish())
   id
 }
 
 pub fn State.leave(edit self, id: WatcherId) {
-  claim not @demand.wishes.has(id) and @version > old @version and not @writable.has(id)
+  claim not @demand.wishes.has(id) and @version > old @version and not @watchers.has(id)
   claim others_are_untouched(old self, self, id)
 
-  @set_writable(id, false)
-  @paused.swap_remove(id)
-  @backlogs.swap_remove(id)
+  @watchers.swap_remove(id)
   @demand.set(id, none)
+  @release_services()
   @announce_demand()
 }
 
 // Forgets all that a watcher chose. Its backlog stays, and so does its place.
 pub fn State.withdraw(edit self, id: WatcherId) {
-  claim wish.is_empty(@demand.wishes[id]) and @version > old @version and not @writable.has(id)
-  claim others_are_untouched(old self, self, id) and identical(@backlogs, old @backlogs)
-  claim identical(@paused, old @paused)
+  claim wish.is_empty(@demand.wishes[id]) and @version > old @version
+  claim identical(@watchers[id], Watcher { ..(old @watchers)[id], is_writable: false })
+  claim others_are_untouched(old self, self, id)
 
-  if not @backlogs.has(id) { no_such_watcher() }
   @set_writable(id, false)
   @demand.set(id, Wish())
   @announce_demand()
@@ -161,8 +161,7 @@ pub fn State.choose(edit self, id: WatcherId, target: Scope, threshold: Threshol
     result
   }
 
-  claim others_are_untouched(old self, self, id) and identical(@backlogs, old @backlogs)
-  claim identical(@paused, old @paused)
+  claim others_are_untouched(old self, self, id) and identical(@watchers, old @watchers)
 
   var choices = @choices(id)
   choices.set(target, threshold)
@@ -175,9 +174,8 @@ pub fn State.choose(edit self, id: WatcherId, target: Scope, threshold: Threshol
 spec fn others_are_untouched(before: State, after: State, id: WatcherId) -> Bool {
   every other: WatcherId {
     if other != id {
-      identical(after.backlogs.get(other), before.backlogs.get(other))
+      identical(after.watchers.get(other), before.watchers.get(other))
         and identical(after.demand.wishes.get(other), before.demand.wishes.get(other))
-        and after.paused.has(other) == before.paused.has(other)
     }
   }
 }
@@ -209,121 +207,132 @@ pub fn State.levels_for(self, service: Scope) -> Choices {
 }
 
 // Offers an entry to each watcher who wants it. It never waits for one. An entry with no message
-// was too large, and they count it as dropped.
+// was too large, had too many lines, found no memory or was unfinished. They count it as dropped.
 pub fn State.publish(edit self, logger: Str, instance: Instance?, level: Level, message: Message?) {
-  claim identical(@demand, old @demand) and identical(@paused, old @paused)
-  claim every id, before in old @backlogs {
+  claim identical(@demand, old @demand)
+  claim every id, before in old @watchers {
     if wanted(@demand.wishes[id], logger, instance).allows(level) {
-      was_given(before, @backlogs[id], level, message)
+      was_given(before, @watchers[id], level, message)
     } else {
-      identical(@backlogs[id], before)
+      identical(@watchers[id], before)
     }
   }
 
   for id, choices in @demand.wishes {
-    invariant every each, before in old @backlogs {
+    invariant every each, before in old @watchers {
       if not _rest.has(each) and wanted(@demand.wishes[each], logger, instance).allows(level) {
-        was_given(before, @backlogs[each], level, message)
+        was_given(before, @watchers[each], level, message)
       } else {
-        identical(@backlogs[each], before)
+        identical(@watchers[each], before)
       }
     }
 
     if not choices.threshold(logger, instance).allows(level) { continue }
-    edit waiting = @backlogs[id]
-    if not waiting.has_news() { news_for(id).wake_all() }
-    if message is some(whole) { waiting.offer(level, whole) } else { waiting.miss(level) }
+    edit watcher = @watchers[id]
+    if not watcher.backlog.has_news() { news_for(id).wake_all() }
+    match message {
+      some(whole) => watcher.backlog.offer(level, whole)
+      none => watcher.backlog.miss(level)
+    }
   }
 }
 
-spec fn was_given(before: Backlog, after: Backlog, level: Level, message: Message?) -> Bool {
-  if message is some(whole) {
-    backlog.was_offered(before, after, level, whole)
-      and backlog.lost_least_severe(before, after)
-      and backlog.lost_only_for_room(before, after, level, whole)
-  } else {
-    backlog.was_missed(before, after, level)
-  }
+spec fn was_given(before: Watcher, after: Watcher, level: Level, message: Message?) -> Bool {
+  only_backlog_changed(before, after)
+    and if message is some(whole) {
+      backlog.was_offered(before.backlog, after.backlog, level, whole)
+        and backlog.lost_least_severe(before.backlog, after.backlog)
+        and backlog.lost_only_for_room(before.backlog, after.backlog, level, whole)
+    } else {
+      backlog.was_missed(before.backlog, after.backlog, level)
+    }
+}
+
+spec fn only_backlog_changed(before: Watcher, after: Watcher) -> Bool {
+  identical(after, Watcher { ..before, backlog: after.backlog })
 }
 
 // Whether there's anything to send the watcher unasked.
 pub fn State.has_news(self, id: WatcherId) -> Bool {
-  claim if @paused.has(id) {
+  claim if @watchers[id].is_paused {
     not result
   } else {
     result
-      == (@backlogs[id].lanes.any(lane => not lane.is_empty())
-        or @backlogs[id].unreported.sum() > 0)
+      == (@watchers[id].backlog.lanes.any(lane => not lane.is_empty())
+        or @watchers[id].backlog.unreported.sum() > 0)
   }
 
-  (@backlogs.get(id) else no_such_watcher()).has_news() and not @paused.has(id)
+  watcher = @watchers.get(id) else no_such_watcher()
+  watcher.backlog.has_news() and not watcher.is_paused
 }
 
 // Takes the losses that the watcher hasn't been told of, and its oldest entries. It stops once
 // those come to `enough` bytes. A paused watcher's entries all go on waiting.
 pub fn State.take_news(edit self, id: WatcherId, enough: Size) -> News {
   // It's sent the oldest of its waiting entries, whole and in order, and the rest go on waiting.
-  claim backlog.were_taken((old @backlogs)[id], @backlogs[id], result.entries)
-  claim if @paused.has(id) {
+  claim backlog.were_taken((old @watchers)[id].backlog, @watchers[id].backlog, result.entries)
+  claim if @watchers[id].is_paused {
     result.entries.is_empty()
   } else {
-    backlog.is_batch(result.entries, enough, @backlogs[id].waiting())
+    backlog.is_batch(result.entries, enough, @watchers[id].backlog.waiting())
   }
 
-  claim were_counted((old @backlogs)[id], @backlogs[id], result.entries.size, result.drops)
-  claim if not @paused.has(id) and enough > 0 and @backlogs[id].waiting() > 0 {
+  claim if not @watchers[id].is_paused and enough > 0 and @watchers[id].backlog.waiting() > 0 {
     not result.entries.is_empty()
   }
 
-  claim identical(@paused, old @paused)
+  claim were_counted((old @watchers)[id], @watchers[id], result.entries.size, result.drops)
   claim identical(@demand, old @demand) and others_are_untouched(old self, self, id)
 
-  edit waiting = @backlogs.get(id) else no_such_watcher()
-  entries = waiting.deliver_batch(if @paused.has(id) { 0 } else { enough })
-  drops = waiting.report_drops()
+  edit watcher = @watchers.get(id) else no_such_watcher()
+  entries = watcher.backlog.deliver_batch(if watcher.is_paused { 0 } else { enough })
+  drops = watcher.backlog.report_drops()
   @release_services()
   News { drops, entries }
 }
 
 // Takes the losses that the watcher hasn't been told of, even if it's paused, and no entry.
 pub fn State.take_counts(edit self, id: WatcherId) -> Counts {
-  claim identical(@backlogs[id].lanes, (old @backlogs)[id].lanes)
-  claim were_counted((old @backlogs)[id], @backlogs[id], 0, result.drops)
-  claim result.tally == @backlogs[id].tally()
+  claim identical(@watchers[id].backlog.lanes, (old @watchers)[id].backlog.lanes)
+  claim result.tally == @watchers[id].backlog.tally()
   claim result.tally.matched == result.tally.delivered + result.tally.waiting + result.tally.dropped
-  claim identical(@paused, old @paused)
+  claim were_counted((old @watchers)[id], @watchers[id], 0, result.drops)
   claim identical(@demand, old @demand) and others_are_untouched(old self, self, id)
 
-  edit waiting = @backlogs.get(id) else no_such_watcher()
-  drops = waiting.report_drops()
-  Counts { drops, tally: waiting.tally() }
+  edit watcher = @watchers.get(id) else no_such_watcher()
+  drops = watcher.backlog.report_drops()
+  Counts { drops, tally: watcher.backlog.tally() }
 }
 
-// Whether a backlog's counts went up by just what its watcher was sent, which left no drop untold.
-spec fn were_counted(before: Backlog, after: Backlog, entries: Int, drops: PerLevel) -> Bool {
-  after.matched == before.matched
-    and after.delivered == before.delivered + entries
-    and after.dropped == before.reported + drops.sum()
-    and after.reported == after.dropped
-    and drops == before.unreported
+// Whether a watcher's counts went up by just what it was sent, which left no drop untold.
+spec fn were_counted(before: Watcher, after: Watcher, entries: Int, drops: PerLevel) -> Bool {
+  only_backlog_changed(before, after)
+    and after.backlog.matched == before.backlog.matched
+    and after.backlog.delivered == before.backlog.delivered + entries
+    and after.backlog.dropped == before.backlog.reported + drops.sum()
+    and after.backlog.reported == after.backlog.dropped
+    and drops == before.backlog.unreported
 }
 
 pub fn State.set_paused(edit self, id: WatcherId, is_paused: Bool) {
-  claim @paused.has(id) == is_paused and others_are_untouched(old self, self, id)
+  claim identical(@watchers[id], Watcher { ..(old @watchers)[id], is_paused })
 
   // Nothing else changes: not what's waiting, nor what matches, nor what services are asked for.
-  claim identical(self, State { ..old self, paused: @paused })
+  claim others_are_untouched(old self, self, id)
+  claim identical(self, State { ..old self, watchers: @watchers })
 
-  if not @backlogs.has(id) { no_such_watcher() }
-  if is_paused { @paused.add(id) } else { @paused.swap_remove(id) }
+  edit watcher = @watchers.get(id) else no_such_watcher()
+  watcher.is_paused = is_paused
   news_for(id).wake_all()
   @release_services()
 }
 
 pub fn State.set_writable(edit self, id: WatcherId, is_writable: Bool) {
-  claim @writable.has(id) == is_writable and identical(@paused, old @paused)
+  claim identical(@watchers[id], Watcher { ..(old @watchers)[id], is_writable })
+  claim others_are_untouched(old self, self, id)
 
-  if is_writable { @writable.add(id) } else { @writable.swap_remove(id) }
+  edit watcher = @watchers.get(id) else no_such_watcher()
+  watcher.is_writable = is_writable
   @release_services()
 }
 
@@ -332,16 +341,18 @@ pub fn State.set_writable(edit self, id: WatcherId, is_writable: Bool) {
 pub fn State.owes_a_write(self) -> Bool {
   // Services never wait for a watcher whose connection is full, or who has paused or gone.
   claim if result {
-    any id, each in @backlogs { @writable.has(id) and not @paused.has(id) and each.used > 0 }
+    any _, each in @watchers {
+      each.is_writable and not each.is_paused and each.backlog.used > 0
+    }
   }
 
   // Otherwise, each watcher who keeps up has most of its backlog free.
-  claim result or every id, each in @backlogs {
-    if @writable.has(id) and not @paused.has(id) { each.used <= @capacity / 2 }
+  claim result or every _, each in @watchers {
+    if each.is_writable and not each.is_paused { each.backlog.used <= @capacity / 2 }
   }
 
-  for id, each in @backlogs {
-    if each.used > @capacity / 8 and @writable.has(id) and not @paused.has(id) { return true }
+  for _, each in @watchers {
+    if each.backlog.used > @capacity / 8 and each.is_writable and not each.is_paused { return true }
   }
 
   false
