@@ -77,7 +77,7 @@ fn carry_out(id: WatcherId, command: Command) {
     } else {
       Replies.add("error at most {hub.max_choices} loggers can have a level\n")
     }
-    :list_choices => Replies.add(Hub.choices(id).to_line())
+    :list_choices => Replies.add(Hub.wish_of(id).to_line())
     :list_services(logger) => Replies.add_list(roster.to_line(Roster.tally(logger)))
     :show_stats => {
       // The losses go first, so that the counts agree with all that the watcher has read.

@@ -1,11 +1,11 @@
-// Combines the watchers' choices into what each service has to send.
+// Combines the watchers' wishes into what each service has to send.
 must only panic explicitly
 
 import ./levels { Choices, Level, inherited }
 import ./name { descends_from }
 import ./scope { Instance, Scope }
 import ./union { Union, votes }
-import ./wish { Wish, wanted }
+import ./wish { Wish, plain_applies, wanted }
 
 pub type WatcherId = Int
 pub type Wishes = Map<WatcherId, Wish>
@@ -36,19 +36,19 @@ pub fn Demand.new() -> Demand {
   Demand {}
 }
 
-// Replaces a watcher's choices. With none, it forgets the watcher.
-pub fn Demand.set(edit self, id: WatcherId, choices: Wish?) {
-  claim identical(@wishes.get(id), choices)
+// Replaces a watcher's wish. With none, it forgets the watcher.
+pub fn Demand.set(edit self, id: WatcherId, wish: Wish?) {
+  claim identical(@wishes.get(id), wish)
   claim every other: WatcherId {
     other == id or identical(@wishes.get(other), (old @wishes).get(other))
   }
 
   before = @wishes.swap_remove(id) else Wish()
-  after = choices else Wish()
-  if choices is not none { @wishes[id] = after }
+  after = wish else Wish()
+  if wish is not none { @wishes[id] = after }
   @plain.replace(before.plain, after.plain)
-  proof wish.plain_applies(before, none)
-  proof wish.plain_applies(after, none)
+  proof plain_applies(before, none)
+  proof plain_applies(after, none)
   prove every name: Text, level: Level {
     votes(@plain, name, level) == count_wanting(@wishes.values(), name, none, level)
   }
@@ -89,8 +89,8 @@ fn adjustment_for(wishes: Wishes, instance: Instance?) -> Union {
     invariant is_adjustment(adjustment, wishes.values()[..at], instance)
 
     each = wishes.value_at(at)
-    proof wish.plain_applies(each, none)
-    proof wish.plain_applies(each, instance)
+    proof plain_applies(each, none)
+    proof plain_applies(each, instance)
     if each.singles_out(instance) { adjustment.replace(each.plain, each.for_instance(instance)) }
   }
 

@@ -1,4 +1,4 @@
-fn choices(pairs: [(Str, Str)]) -> Wish {
+fn wish_for(pairs: [(Str, Str)]) -> Wish {
   var all = Wish()
   for (target, word) in pairs {
     all.set(scope.parse(target), levels.parse_threshold(word) else panic("a typo"))
@@ -17,9 +17,9 @@ test "with no watchers, a service is asked for nothing" {
 
 test "one watcher's quiet child doesn't hide what another inherits" {
   var demand = Demand()
-  demand.set(1, choices([("shop", "debug"), ("shop.db", "off")]))
+  demand.set(1, wish_for([("shop", "debug"), ("shop.db", "off")]))
   expect demand.line_for("shop") == "levels shop=debug shop.db=off\n"
-  demand.set(2, choices([("*", "warn")]))
+  demand.set(2, wish_for([("*", "warn")]))
   expect demand.line_for("shop") == "levels shop=debug shop.db=warn\n"
   demand.set(1, none)
   expect demand.line_for("shop") == "levels shop=warn\n"
@@ -27,8 +27,8 @@ test "one watcher's quiet child doesn't hide what another inherits" {
 
 test "a service hears only of its own loggers, and only where they differ from their parents" {
   var demand = Demand()
-  demand.set(1, choices([("shop", "info"), ("shop.db", "debug"), ("shopping", "trace")]))
-  demand.set(2, choices([("shop.db.pool", "error"), ("shop.cart", "info")]))
+  demand.set(1, wish_for([("shop", "info"), ("shop.db", "debug"), ("shopping", "trace")]))
+  demand.set(2, wish_for([("shop.db.pool", "error"), ("shop.cart", "info")]))
   expect demand.line_for("shop") == "levels shop=info shop.db=debug\n"
   expect demand.line_for("shop.db.pool") == "levels shop.db.pool=debug\n"
   expect demand.line_for("*") == "levels *=off shop=info shop.db=debug shopping=trace\n"

@@ -8,7 +8,7 @@ import ./demand { Demand, WatcherId }
 import ./levels { Choices, Level, Threshold, inherited }
 import ./name { descends_from }
 import ./scope { Instance, Scope }
-import ./wish { Wish, wanted }
+import ./wish { Wish, is_empty, others_are_unaffected, wanted, was_set }
 
 pub const max_watchers = 100
 pub const max_choices = 100
@@ -26,7 +26,7 @@ pub shared port Hub = State {
   leave,
   withdraw,
   choose,
-  choices,
+  wish_of,
   demand_version,
   levels_for,
   publish,
@@ -57,7 +57,7 @@ pub type State {
   claim every id: WatcherId { @demand.wishes.has(id) == @watchers.has(id) }
   claim every id, each in @watchers { id < @next_id and each.backlog.capacity == @capacity }
   claim @watchers.size <= @seats
-  claim every _, choices in @demand.wishes { choices.size <= max_choices }
+  claim every _, wish in @demand.wishes { wish.size <= max_choices }
 
   // Services look again only when the version changes, so no wish may change without it.
   claim every method {
@@ -90,7 +90,7 @@ pub fn State.join(edit self) -> WatcherId? {
   claim (result is none) == (old @watchers.size == @seats)
   claim if result is some(id) {
     not (old @watchers).has(id)
-      and wish.is_empty(@demand.wishes[id])
+      and is_empty(@demand.wishes[id])
       and @watchers[id].backlog.matched == 0
       and not @watchers[id].is_paused
       and others_are_untouched(old self, self, id)
@@ -118,7 +118,7 @@ pub fn State.leave(edit self, id: WatcherId) {
 
 // Forgets all that a watcher chose. Its backlog stays, and so does its place.
 pub fn State.withdraw(edit self, id: WatcherId) {
-  claim wish.is_empty(@demand.wishes[id]) and @version > old @version
+  claim is_empty(@demand.wishes[id]) and @version > old @version
   claim identical(@watchers[id], Watcher { ..(old @watchers)[id], is_writable: false })
   claim others_are_untouched(old self, self, id)
 
@@ -132,7 +132,7 @@ pub fn State.withdraw(edit self, id: WatcherId) {
 pub fn State.choose(edit self, id: WatcherId, target: Scope, threshold: Threshold?) -> Bool {
   claim if result {
     @version > old @version
-      and wish.was_set((old @demand).wishes[id], @demand.wishes[id], target, threshold)
+      and was_set((old @demand).wishes[id], @demand.wishes[id], target, threshold)
   } else {
     identical(self, old self) and @demand.wishes[id].size >= max_choices
   }
@@ -144,7 +144,7 @@ pub fn State.choose(edit self, id: WatcherId, target: Scope, threshold: Threshol
     }
   } by {
     if result {
-      wish.others_are_unaffected(
+      others_are_unaffected(
         (old @demand).wishes[id],
         @demand.wishes[id],
         target,
@@ -163,10 +163,10 @@ pub fn State.choose(edit self, id: WatcherId, target: Scope, threshold: Threshol
 
   claim others_are_untouched(old self, self, id) and identical(@watchers, old @watchers)
 
-  var choices = @choices(id)
-  choices.set(target, threshold)
-  if choices.size > max_choices { return false }
-  @demand.set(id, choices)
+  var wish = @wish_of(id)
+  wish.set(target, threshold)
+  if wish.size > max_choices { return false }
+  @demand.set(id, wish)
   @announce_demand()
   true
 }
@@ -187,7 +187,7 @@ fn State.announce_demand(edit self) {
   demand_changed.wake_all()
 }
 
-pub fn State.choices(self, id: WatcherId) -> Wish { @demand.wishes.get(id) else no_such_watcher() }
+pub fn State.wish_of(self, id: WatcherId) -> Wish { @demand.wishes.get(id) else no_such_watcher() }
 
 fn no_such_watcher() -> never { panic("a watcher acts only between joining and leaving") }
 
@@ -218,7 +218,7 @@ pub fn State.publish(edit self, logger: Str, instance: Instance?, level: Level, 
     }
   }
 
-  for id, choices in @demand.wishes {
+  for id, wish in @demand.wishes {
     invariant every each, before in old @watchers {
       if not _rest.has(each) and wanted(@demand.wishes[each], logger, instance).allows(level) {
         was_given(before, @watchers[each], level, message)
@@ -227,7 +227,7 @@ pub fn State.publish(edit self, logger: Str, instance: Instance?, level: Level, 
       }
     }
 
-    if not choices.threshold(logger, instance).allows(level) { continue }
+    if not wish.threshold(logger, instance).allows(level) { continue }
     edit watcher = @watchers[id]
     if not watcher.backlog.has_news() { news_for(id).wake_all() }
     match message {
