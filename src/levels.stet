@@ -2,6 +2,7 @@
 must only panic explicitly
 
 import ./name as names { descends_from }
+import ./pairs
 
 // From the least severe to the most.
 pub type Level = trace | debug | info | warn | error | fatal
@@ -96,7 +97,6 @@ proof fn repeats_are_needless(choices: Choices, kept: Choices, top: Str, name: S
 
 // The line that lists them, such as `levels shop=info shop.db=debug`. Parents precede children.
 pub fn to_line(choices: Choices) -> Text {
-  var line = "levels"
-  for name in choices.keys().sorted() { line.add(" {names.show(name)}={choices[name].word()}") }
-  line + "\n"
+  loggers = choices.keys().sorted()
+  pairs.to_line("levels", loggers.map(name => (names.show(name), choices[name].word())))
 }

@@ -2,6 +2,7 @@
 must only panic explicitly
 
 import ./name as names { descends_from }
+import ./pairs
 import ./scope { Scope }
 
 pub shared port Roster = Connected { add, remove, tally }
@@ -57,7 +58,6 @@ pub fn Connected.tally(self, logger: Str) -> Map<Scope, Int> {
 
 // A line such as `services mail=1 shop@web-1=2`.
 pub fn to_line(counts: Map<Scope, Int>) -> Text {
-  var line = "services"
-  for service in scope.sorted(counts.keys()) { line.add(" {service.word()}={counts[service]}") }
-  line + "\n"
+  services = scope.sorted(counts.keys())
+  pairs.to_line("services", services.map(service => (service.word(), counts[service])))
 }

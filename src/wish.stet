@@ -3,6 +3,7 @@ must only panic explicitly
 
 import ./levels { Choices, Threshold, inherited }
 import ./name as names
+import ./pairs
 import ./scope { Instance, Scope }
 
 pub type Wish {
@@ -154,7 +155,6 @@ pub fn Wish.to_line(self) -> Text {
     for name, chosen in choices { all[Scope { name, instance }] = chosen }
   }
 
-  var line = "levels"
-  for target in scope.sorted(all.keys()) { line.add(" {target.word()}={all[target].word()}") }
-  line + "\n"
+  targets = scope.sorted(all.keys())
+  pairs.to_line("levels", targets.map(target => (target.word(), all[target].word())))
 }
