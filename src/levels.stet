@@ -97,6 +97,7 @@ proof fn repeats_are_needless(choices: Choices, kept: Choices, top: Str, name: S
 
 // The line that lists them, such as `levels shop=info shop.db=debug`. Parents precede children.
 pub fn to_line(choices: Choices) -> Text {
-  loggers = choices.keys().sorted()
-  pairs.to_line("levels", loggers.map(name => (names.show(name), choices[name].word())))
+  var line = pairs.Line("levels")
+  for name in choices.keys().sorted() { line.add(names.show(name), choices[name].word()) }
+  line.finish()
 }

@@ -1,10 +1,13 @@
 // Lines that list values by name, such as `levels shop=info shop.db=debug`.
 must only panic explicitly
 
-pub fn to_line<Name: Shown, Value: Shown>(verb: Str, pairs: [(Name, Value)]) -> Text {
-  var line = copy verb
-  for (name, value) in pairs { line.add(" {name}={value}") }
-  line + "\n"
-}
+// Each replica's `levels` line can have thousands of pairs, so adding one makes no copy of it.
+pub type Line { text: Text }
 
-expect to_line("services", [("mail", 1), ("shop@web-1", 2)]) == "services mail=1 shop@web-1=2\n"
+pub fn Line.new(verb: Str) -> Line { Line { text: verb } }
+
+pub inline fn Line.add(edit self, name: Str, value: Str) { @text.add(" {name}={value}") }
+
+pub inline fn Line.add_count(edit self, name: Str, count: Int) { @text.add(" {name}={count}") }
+
+pub fn Line.finish(take self) -> Text { @text + "\n" }

@@ -58,6 +58,7 @@ pub fn Connected.tally(self, logger: Str) -> Map<Scope, Int> {
 
 // A line such as `services mail=1 shop@web-1=2`.
 pub fn to_line(counts: Map<Scope, Int>) -> Text {
-  services = scope.sorted(counts.keys())
-  pairs.to_line("services", services.map(service => (service.word(), counts[service])))
+  var line = pairs.Line("services")
+  for service in scope.sorted(counts.keys()) { line.add_count(service.word(), counts[service]) }
+  line.finish()
 }

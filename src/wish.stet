@@ -155,6 +155,7 @@ pub fn Wish.to_line(self) -> Text {
     for name, chosen in choices { all[Scope { name, instance }] = chosen }
   }
 
-  targets = scope.sorted(all.keys())
-  pairs.to_line("levels", targets.map(target => (target.word(), all[target].word())))
+  var line = pairs.Line("levels")
+  for target in scope.sorted(all.keys()) { line.add(target.word(), all[target].word()) }
+  line.finish()
 }
