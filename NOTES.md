@@ -26,10 +26,10 @@ These are the ones that neither SPEC.md nor README.md gives.
 - A greeting or a command may have any spaces and tabs around its words. An empty line is an unknown command.
 
 ### Entries
-- An entry is matched when its last line reaches the hub, or a moment later if the hub first has to catch up with its writing. Whole entries that have reached the hub are published even if their service has gone since.
+- An entry is matched when its last line reaches the hub, or a moment later if the hub first has to catch up with its writing. Whole entries that have reached the hub are passed on even if their service has gone since.
 - It's no mistake to send an entry that nobody wants, since a service's levels can be a moment out of date. But it gets the same errors as any other, such as the one for being too large.
 - An entry is large if it takes over 32 KiB as it's sent, with its line endings. While a service waits for memory for one, its later entries wait too.
-- A bad entry gets one error. If its first line has no LF, that's `error unfinished entry`, whatever else is wrong, and it counts as dropped even if its N is over the limit. Otherwise a mistake in that line comes first, and counts for nothing (an N over 2^56 is such a mistake). Then comes the limit on N, then being unfinished, and last the entry's size. A first line that's already too large is judged without waiting for its LF.
+- A bad entry gets one error. A mistake in its first line comes first, and counts for nothing (an N over 2^56 is such a mistake). Then come the limit on N, being unfinished, and last the entry's size. But a first line that ends without its LF, and within the size limit, gets `error unfinished entry` whatever else is wrong. If its only mistake is an N over the limit, it counts as dropped.
 - Bytes that aren't UTF-8, and characters that a terminal would act on (but not tabs), reach watchers as U+FFFD.
 
 ### Backlogs and drops
@@ -43,4 +43,4 @@ These are the ones that neither SPEC.md nor README.md gives.
 - A watcher's connection ends if it closes its sending side, sends a line of over 1024 bytes, or sends a command that finds 256 KiB of replies unsent for a second (`error too many unread replies`). Those 256 KiB grow by the longest `services` reply that it has had. In each case its wishes go at once, and it's still sent its replies and the entries that count as delivered.
 - Until the hub's last write to it ends, a watcher who has left may keep its seat, and a service that has finished, or made a mistake, stays listed.
 - A watcher whose connection breaks, or who is disconnected for not reading, may have part of an entry. The last line then lacks its LF, or there are fewer lines than `log+N` said.
-- At a shutdown, the hub answers the commands that have arrived, while there's room for their replies, and then reads no more. Entries that arrive after the signal may be published too, but nobody is told of those that aren't. A service that's still sending when the four seconds are up counts as having entries unread, unless the hub has read twice its socket's buffer since the signal. One that had finished gets no `bye` once all its entries have been read.
+- At a shutdown, the hub answers the commands that have arrived, while there's room for their replies, and then reads no more. Entries that arrive after the signal may be passed on too, but nobody is told of those that aren't. A service that's still sending when the four seconds are up counts as having entries unread, unless the hub has read twice its socket's buffer since the signal. One that had finished gets no `bye` once all its entries have been read.
